@@ -1,0 +1,46 @@
+// Times as a logger's clock shows them. That clock has no zone, so a time is held as if it were
+// UTC, and is printed just as it was written.
+import time
+
+// Includes `start`, but not `end`.
+pub data Period { start: Moment, end: Moment } where start < end
+
+pub fn Period.length(self) -> Duration { @end - @start }
+
+// Returns the shortest period that includes both.
+pub fn Period.spanning(self, other: Period) -> Period {
+  Period { start: min(@start, other.start), end: max(@end, other.end) }
+}
+
+pub Period is Shown {
+  fn text(self) -> Text { "{time_text(@start)} to {time_text(@end)}" }
+}
+
+// Returns none if the period would be empty, or would end after the calendar does, in the year
+// 9999.
+pub fn Period.lasting(start: Moment, minutes: Int) -> Period? {
+  claim if result is some(period) { period.start == start and period.length() == 1m * minutes }
+
+  minutes_left = (Moment.from_ms(time.max_millis) - start) / 1m
+  if not (1 <= minutes <= minutes_left) { return none }
+  Period { start, end: start + 1m * minutes }
+}
+
+// Reads a time such as 2026-06-01T06:30.
+pub fn parse_time(word: Str) -> Moment? {
+  (date, some(clock)) = word.cut('T') else return none
+  if clock.size != "HH:MM".size { return none }
+  (try time.Date.parse(date)).at(try time.TimeOfDay.parse(clock))
+}
+
+fn time_text(moment: Moment) -> Text {
+  clock = time.time_of_day(moment)
+  "{time.date(moment)} {clock.hour.zero_pad(2)}:{clock.minute.zero_pad(2)}"
+}
+
+// Writes whole minutes as in "2d 6h 30m", without the units that are zero.
+pub fn length_text(length: Duration) -> Text {
+  counts = [(length / 24h, "d"), (length / 1h % 24, "h"), (length / 1m % 60, "m")]
+  parts = counts.filter(((count, _)) => count > 0).map(((count, unit)) => "{count}{unit}")
+  if parts.is_empty() { "0m" } else { parts.join(" ") }
+}
