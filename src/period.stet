@@ -7,6 +7,15 @@ pub data Period { start: Moment, end: Moment } where start < end
 
 pub fn Period.length(self) -> Duration { @end - @start }
 
+pub fn Period.covers(self, other: Period) -> Bool { @start <= other.start and other.end <= @end }
+
+// Returns the part of the period that's before `cutoff`.
+pub fn Period.until(self, cutoff: Moment) -> Period {
+  require @start < cutoff
+
+  Period { start: @start, end: min(@end, cutoff) }
+}
+
 // Returns the shortest period that includes both.
 pub fn Period.spanning(self, other: Period) -> Period {
   Period { start: min(@start, other.start), end: max(@end, other.end) }
