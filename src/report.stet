@@ -1,0 +1,97 @@
+// Writes the text that a grower reads.
+import ./farm { Farm, Field }
+import ./period { Period, length_text }
+import ./sample { Depth, GateState }
+import ./timeline { State, Stretch, Witness }
+
+pub fn text(farm: Farm, trace_names: [Text]) -> Text {
+  var parts =
+    farm.fields.keys().sorted().map(name => field_text(name, farm.fields[name], trace_names))
+  if parts.is_empty() { parts.push("There are no readable records.\n") }
+  if farm.damaged_count > 0 {
+    records = farm.damaged_count.with_noun("damaged record", "damaged records")
+    parts.push("Left out: {records}, which may be about fields or times not shown here.\n")
+  }
+
+  parts.join("\n")
+}
+
+fn field_text(name: Str, field: Field, trace_names: [Text]) -> Text {
+  whole = field.period()
+  water = timeline.build(field.depths, whole)
+  var output = "Field {name}, {whole}\n" + section("Water", water_rows(water, trace_names))
+  for gate in field.gates.keys().sorted() {
+    stretches = timeline.build(field.gates[gate], whole)
+    output += section("Gate {gate}", gate_rows(stretches, trace_names))
+  }
+
+  output
+}
+
+data Row { period: Period, label: Text, detail: Text = "" }
+
+fn section(title: Str, rows: [Row]) -> Text {
+  var output = "  {title}\n"
+  for row in rows {
+    length = length_text(row.period.length()).pad_start("10d 23h 59m".size)
+    line = "    {row.period} {length}  {row.label.pad_end("underground".size)}  {row.detail}"
+    output += "{line.trim_end()}\n"
+  }
+
+  output
+}
+
+type Water = flooded | underground
+
+fn water_at(depth: Depth) -> Water {
+  if depth < 0 { :underground } else { :flooded }
+}
+
+// Neighboring stretches share a row if they have the same key.
+type WaterKey = measured(Water) | other(State<Depth>)
+
+fn water_key(state: State<Depth>) -> WaterKey {
+  if state is :known(depth) { :measured(water_at(depth)) } else { :other(state) }
+}
+
+fn water_rows(stretches: [Stretch<Depth>], trace_names: [Text]) -> List<Row> {
+  stretches.chunks_by(stretch => water_key(stretch.state)).map(run => {
+    period = period_of(run)
+    match run[0].state {
+      :known(depth) => Row { period, label: water_at(depth).name, detail: depth_range(run) }
+      :unknown => Row { period, label: "unknown" }
+      :disputed(a, b) => dispute_row(period, [a, b], trace_names, depth => "{depth} mm")
+    }
+  })
+}
+
+fn gate_rows(stretches: [Stretch<GateState>], trace_names: [Text]) -> List<Row> {
+  stretches.chunks_by(stretch => stretch.state).map(run => {
+    period = period_of(run)
+    match run[0].state {
+      :known(state) => Row { period, label: state.name }
+      :unknown => Row { period, label: "unknown" }
+      :disputed(a, b) => dispute_row(period, [a, b], trace_names, state => state.name)
+    }
+  })
+}
+
+fn period_of<T>(run: [Stretch<T>]) -> Period { run[0].period.spanning(run[run.size - 1].period) }
+
+fn depth_range(run: [Stretch<Depth>]) -> Text {
+  depths = run.filter_map(stretch => if stretch.state is :known(depth) { depth } else { none })
+  (some(lowest), some(highest)) = (depths.min(), depths.max()) else panic("the run is measured")
+  if lowest == highest { "{lowest} mm" } else { "between {lowest} and {highest} mm" }
+}
+
+fn dispute_row<T: Copy>(
+  period: Period,
+  witnesses: [Witness<T>],
+  trace_names: [Text],
+  describe: fn(T) -> Text,
+) -> Row {
+  sides = witnesses
+    .sorted_by(witness => (witness.position.trace, witness.position.line))
+    .map(witness => "{witness.position.text(trace_names)} says {describe(witness.value)}")
+  Row { period, label: "disputed", detail: sides.join(", but ") }
+}
