@@ -1,19 +1,27 @@
 import cli
 import io
 import printf
+import ./dryness { Limit }
 import ./farm { Farm }
 import ./record
 import ./report
-import ./sample { Position }
+import ./sample { Depth, Position }
 
 // Prints each paddy field's timeline of water and gates.
 data Options {
-  traces: Traces,  // the traces to read, or - for standard input
-}
+  traces: Traces,          // the traces to read, or - for standard input
+  limit: Depth?,           // the lowest safe depth in mm, such as -150 for 150 mm below the surface
+  max_dry: WholeMinutes?,  // how long the water may stay below that, such as 36h or 2d
+} where (limit is none) == (max_dry is none), "--limit and --max-dry have to be given together"
 
 type Traces = List<cli.FileOrDash> where it.size > 0
 
-Options is cli.Cli { traces as "TRACE" }
+type WholeMinutes = Duration
+  where it >= 0s and it.round_down(1m) == it, "has to be 0 or more whole minutes"
+
+Options is cli.Cli { traces as "TRACE", limit as "--limit MM" }
+
+fn Options.dry_limit(self) -> Limit? { Limit { depth: try @limit, max_dry: try @max_dry } }
 
 // Reports each damaged record on standard error, and carries on with the next line.
 fn read_traces(traces: [cli.FileOrDash], names: [Text]) -> Farm {
@@ -35,7 +43,7 @@ fn main() -> u8 {
   options = cli.read<Options>("paddy") catch e { return cli.report(e) }
   names = options.traces.map(file => printf.replace_control_chars(file.text()))
   farm = read_traces(options.traces, names) catch e { return io.report(2, "paddy: {e}") }
-  io.with_stdout(add => add(report.text(farm, names))) catch e {
+  io.with_stdout(add => add(report.text(farm, options.dry_limit(), names))) catch e {
     return io.report(3, "paddy: the output is incomplete: {e}")
   }
 

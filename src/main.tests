@@ -100,3 +100,54 @@ test "an empty trace says so, and one that can't be read stops the report" with 
     expect run_command("").exit_code == 2
   })
 }
+
+// Returns what follows the question, for hourly readings.
+fn answer_for(readings: Str) -> Text {
+  input = trace_of(["D a 2026-06-01T00:00 60 {readings}"])
+  outcome = run_command("- --limit -150 --max-dry 2h", input: input)
+  expect outcome.exit_code == 0
+  question = "  Drier than -150 mm (below the surface) for over 2h? "
+  outcome.stdout.cut_text(question).1 else panic("the question wasn't printed")
+}
+
+test "the answer about the limit comes with its reasons" with scenarios {
+  with_tool(() => {
+    expect answer_for("0 -151 -160 -170 0") == """
+      YES
+          2026-06-01 01:00 to 2026-06-01 04:00          3h  too dry      all measured
+
+      """
+    expect answer_for("-151 0 -151 ? -170 0 -151") == """
+      OPEN
+          2026-06-01 00:00 to 2026-06-01 01:00          1h  can't tell   1h measured dry, no records before it
+          2026-06-01 02:00 to 2026-06-01 05:00          3h  can't tell   2h measured dry, 1h in gaps
+          2026-06-01 06:00 to 2026-06-01 07:00          1h  can't tell   1h measured dry, no records after it
+
+      """
+    expect answer_for("0 -151 ? 0") == "NO, the longest measured spell was 1h\n"
+    expect answer_for("0 -150 ? 0") == "NO, it was never measured that dry\n"
+  })
+}
+
+test "a limit with no minus sign is said to be above the surface" with scenarios {
+  with_tool(() => {
+    expect run_command(
+      "- --limit 150 --max-dry 1d12h",
+      input: sealed("D a 2026-06-01T00:00 60 1"),
+    ).stdout.contains("Drier than 150 mm (above the surface) for over 1d 12h?")
+  })
+}
+
+test "a limit needs a depth, and a time in whole minutes" with scenarios {
+  options = each(
+    "--limit -150",
+    "--max-dry 2d",
+    "--limit -1 --max-dry 90s",
+    "--limit -1 --max-dry -1h",
+    "--limit -1.5 --max-dry 1h",
+  )
+  with_tool(() => {
+    outcome = run_command("- {options}")
+    expect (outcome.exit_code, outcome.stdout) == (2, "")
+  })
+}

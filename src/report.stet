@@ -1,12 +1,13 @@
 // Writes the text that a grower reads.
+import ./dryness { Doubt, Limit, Verdict }
 import ./farm { Farm, Field }
 import ./period { Period, length_text }
 import ./sample { Depth, GateState }
 import ./timeline { State, Stretch, Witness }
 
-pub fn text(farm: Farm, trace_names: [Text]) -> Text {
+pub fn text(farm: Farm, limit: Limit?, trace_names: [Text]) -> Text {
   var parts =
-    farm.fields.keys().sorted().map(name => field_text(name, farm.fields[name], trace_names))
+    farm.fields.keys().sorted().map(name => field_text(name, farm.fields[name], limit, trace_names))
   if parts.is_empty() { parts.push("There are no readable records.\n") }
   if farm.damaged_count > 0 {
     records = farm.damaged_count.with_noun("damaged record", "damaged records")
@@ -16,7 +17,7 @@ pub fn text(farm: Farm, trace_names: [Text]) -> Text {
   parts.join("\n")
 }
 
-fn field_text(name: Str, field: Field, trace_names: [Text]) -> Text {
+fn field_text(name: Str, field: Field, limit: Limit?, trace_names: [Text]) -> Text {
   whole = field.period()
   water = timeline.build(field.depths, whole)
   var output = "Field {name}, {whole}\n" + section("Water", water_rows(water, trace_names))
@@ -24,6 +25,8 @@ fn field_text(name: Str, field: Field, trace_names: [Text]) -> Text {
     stretches = timeline.build(field.gates[gate], whole)
     output += section("Gate {gate}", gate_rows(stretches, trace_names))
   }
+
+  if limit is some(given) { output += verdict_text(dryness.judge(water, given), given) }
 
   output
 }
@@ -94,4 +97,31 @@ fn dispute_row<T: Copy>(
     .sorted_by(witness => (witness.position.trace, witness.position.line))
     .map(witness => "{witness.position.text(trace_names)} says {describe(witness.value)}")
   Row { period, label: "disputed", detail: sides.join(", but ") }
+}
+
+fn verdict_text(verdict: Verdict, limit: Limit) -> Text {
+  // This is spelled out so that a grower who left off the minus sign will notice.
+  side = if limit.depth < 0 { "below" } else if limit.depth == 0 { "at" } else { "above" }
+  question =
+    "Drier than {limit.depth} mm ({side} the surface) for over {length_text(limit.max_dry)}?"
+  match verdict {
+    :too_long(spells) => section("{question} YES", spells.map(period => Row {
+      period,
+      label: "too dry",
+      detail: "all measured",
+    }))
+    :open(doubts) => section("{question} OPEN", doubts.map(doubt => doubt_row(doubt)))
+    :within_limit(some(longest)) =>
+      section("{question} NO, the longest measured spell was {length_text(longest)}", [])
+    :within_limit(none) => section("{question} NO, it was never measured that dry", [])
+  }
+}
+
+fn doubt_row(doubt: Doubt) -> Row {
+  var detail = "{length_text(doubt.measured_dry)} measured dry"
+  in_gaps = doubt.period.length() - doubt.measured_dry
+  if in_gaps > 0s { detail += ", {length_text(in_gaps)} in gaps" }
+  if doubt.may_begin_earlier { detail += ", no records before it" }
+  if doubt.may_end_later { detail += ", no records after it" }
+  Row { period: doubt.period, label: "can't tell", detail }
 }
