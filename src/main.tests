@@ -151,3 +151,17 @@ test "a limit needs a depth, and a time in whole minutes" with scenarios {
     expect (outcome.exit_code, outcome.stdout) == (2, "")
   })
 }
+
+const three_fields: [u8] = embed "../samples/three-fields.trace"
+const damaged: [u8] = embed "../samples/damaged.trace"
+
+test "the sample traces show each answer, and three kinds of damage" with scenarios {
+  with_tool(() => {
+    write_file("good", three_fields)
+    write_file("bad", damaged)
+    outcome = run_command("good bad --limit -150 --max-dry 2d")
+    expect outcome.stdout.lines().filter_map(line => line.cut_text("? ").1)
+      == ["NO, the longest measured spell was 12h", "YES", "OPEN", "OPEN"]
+    expect outcome.stderr.lines().map(line => line.cut(' ').0) == ["bad:3:", "bad:5:", "bad:7:"]
+  })
+}
