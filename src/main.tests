@@ -129,6 +129,20 @@ test "the answer about the limit comes with its reasons" with scenarios {
   })
 }
 
+test "a NO warns that a damaged record may lie outside the field's period" with scenarios {
+  input = trace_of(["D a 2026-06-01T00:00 60 5"]) + "D a 2026-06-01T01:00 60 -200 -200 -2"
+  ending = """
+    NO, it was never measured that dry
+        That covers only 2026-06-01 00:00 to 2026-06-01 01:00. A damaged record may hide a spell outside it.
+
+    Left out: 1 damaged record, which may be about fields or times not shown here.
+
+    """
+  with_tool(() => {
+    expect run_command("- --limit -150 --max-dry 1h", input: input).stdout.ends_with(ending)
+  })
+}
+
 test "a limit with no minus sign is said to be above the surface" with scenarios {
   with_tool(() => {
     expect run_command(

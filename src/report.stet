@@ -1,13 +1,12 @@
 // Writes the text that a grower reads.
 import ./dryness { Doubt, Limit, Verdict }
-import ./farm { Farm, Field }
+import ./farm { Farm }
 import ./period { Period, length_text }
 import ./sample { Depth, GateState }
 import ./timeline { State, Stretch, Witness }
 
 pub fn text(farm: Farm, limit: Limit?, trace_names: [Text]) -> Text {
-  var parts =
-    farm.fields.keys().sorted().map(name => field_text(name, farm.fields[name], limit, trace_names))
+  var parts = farm.fields.keys().sorted().map(name => field_text(farm, name, limit, trace_names))
   if parts.is_empty() { parts.push("There are no readable records.\n") }
   if farm.damaged_count > 0 {
     records = farm.damaged_count.with_noun("damaged record", "damaged records")
@@ -17,7 +16,8 @@ pub fn text(farm: Farm, limit: Limit?, trace_names: [Text]) -> Text {
   parts.join("\n")
 }
 
-fn field_text(name: Str, field: Field, limit: Limit?, trace_names: [Text]) -> Text {
+fn field_text(farm: Farm, name: Str, limit: Limit?, trace_names: [Text]) -> Text {
+  field = farm.fields[name]
   whole = field.period()
   water = timeline.build(field.depths, whole)
   var output = "Field {name}, {whole}\n" + section("Water", water_rows(water, trace_names))
@@ -26,7 +26,15 @@ fn field_text(name: Str, field: Field, limit: Limit?, trace_names: [Text]) -> Te
     output += section("Gate {gate}", gate_rows(stretches, trace_names))
   }
 
-  if limit is some(given) { output += verdict_text(dryness.judge(water, given), given) }
+  if limit is some(given) {
+    verdict = dryness.judge(water, given)
+    output += verdict_text(verdict, given)
+
+    // Losing a field's first or last records shortens its period, and so leaves no gap to see.
+    if verdict is :within_limit(_) and farm.damaged_count > 0 {
+      output += "    That covers only {whole}. A damaged record may hide a spell outside it.\n"
+    }
+  }
 
   output
 }
