@@ -28,7 +28,9 @@ pub Period is Shown {
 // Returns none if the period would be empty, or would end after the calendar does, in the year
 // 9999.
 pub fn Period.lasting(start: Moment, minutes: Int) -> Period? {
-  claim if result is some(period) { period.start == start and period.length() == 1m * minutes }
+  claim if result is some(period) {
+    period.start == start and period.length().micros() == 1m.micros() * minutes
+  }
 
   minutes_left = (Moment.from_ms(time.max_millis) - start) / 1m
   if not (1 <= minutes <= minutes_left) { return none }

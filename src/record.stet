@@ -67,14 +67,45 @@ fn parse_minutes(digits: [u8]) -> Int? {
   if minutes > 0 { minutes } else { none }
 }
 
+// The marker never becomes a depth, and anything else is kept as the number that it spells.
+spec fn is_reading_of(word: Str, value: Depth?) -> Bool {
+  if word == "?" { value is none } else { value is some(depth) and parsed_int(word) == depth }
+}
+
+spec fn is_step(period: Period, start: Moment, step_minutes: Int, index: Int) -> Bool {
+  step = step_minutes * 1m.micros()
+  period.start.micros() == start.micros() + index * step
+    and period.end.micros() == period.start.micros() + step
+}
+
 fn parse_readings(
   words: [Str],
   start: Moment,
   step_minutes: Int,
   position: Position,
 ) -> List<Sample<Depth>> {
+  // Each word becomes one sample, in its own step of time.
+  claim if succeeds { result.size == words.size }
+  claim if succeeds {
+    every at, reading in result { is_reading_of(words[at], reading.value) }
+  }
+
+  claim if succeeds {
+    every at, reading in result { is_step(reading.period, start, step_minutes, at) }
+  }
+
+  // No number is refused as a reading, and nor is the marker.
+  claim if fails Damage.bad_reading(_) {
+    any word in words { word != "?" and word.to_int() is none }
+  }
+
   var samples = List<Sample<Depth>>(), next = start
   for at, word in words {
+    invariant samples.size == at
+      and next.micros() == start.micros() + at * step_minutes * 1m.micros()
+    invariant every done, reading in samples { is_reading_of(words[done], reading.value) }
+    invariant every done, reading in samples { is_step(reading.period, start, step_minutes, done) }
+
     value = word.to_int()
     if value is none and word != "?" { fail Damage.bad_reading(at + 1) }
     period = Period.lasting(next, step_minutes) else fail Damage.ends_too_late
