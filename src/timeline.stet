@@ -9,11 +9,68 @@ pub data Witness<T> { value: T, position: Position }
 
 pub data Stretch<T> { period: Period, state: State<T> }
 
+// Each stretch begins where the one before it ends.
+pub spec fn is_unbroken<T>(stretches: [Stretch<T>]) -> Bool {
+  every at in 1..stretches.size { stretches[at - 1].period.end == stretches[at].period.start }
+}
+
+spec fn fills<T>(stretches: [Stretch<T>], start: Moment, end: Moment) -> Bool {
+  if stretches.size == 0 { return start == end }
+  is_unbroken(stretches)
+    and stretches[0].period.start == start
+    and stretches[stretches.size - 1].period.end == end
+}
+
+// Some sample gives this value for all of the period.
+spec fn is_attested<T: Equal + Copy>(samples: [Sample<T>], period: Period, value: T) -> Bool {
+  any source in samples { source.period.covers(period) and source.value == value }
+}
+
+// No sample gives any other value for any part of the period.
+spec fn is_unopposed<T: Equal + Copy>(samples: [Sample<T>], period: Period, value: T?) -> Bool {
+  every source in samples {
+    if source.period.start < period.end and period.start < source.period.end {
+      source.value is none or source.value == value
+    }
+  }
+}
+
+spec fn is_faithful<T: Equal + Copy>(stretch: Stretch<T>, samples: [Sample<T>]) -> Bool {
+  period = stretch.period
+  match stretch.state {
+    :known(value) => is_attested(samples, period, value) and is_unopposed(samples, period, value)
+    :unknown => is_unopposed(samples, period, none)
+    :disputed(a, b) => a.value != b.value
+      and is_attested(samples, period, a.value)
+      and is_attested(samples, period, b.value)
+  }
+}
+
 pub fn build<T: Equal + Copy + Owned>(samples: [Sample<T>], whole: Period) -> List<Stretch<T>> {
   require samples.all(each => whole.covers(each.period))
 
+  // Every instant is shown once, no value is made up, and none is lost.
+  claim fills(result, whole.start, whole.end)
+  claim every stretch in result { is_faithful(stretch, samples) }
+
+  sweep(samples.sorted_by(each => each.period.start), whole)
+}
+
+fn sweep<T: Equal + Copy + Owned>(samples: [Sample<T>], whole: Period) -> List<Stretch<T>> {
+  proved require every source in samples { whole.covers(source.period) }
+  proved require every later in 0..samples.size {
+    every at in 0..later { samples[at].period.start <= samples[later].period.start }
+  }
+
+  claim fills(result, whole.start, whole.end)
+  claim every stretch in result { is_faithful(stretch, samples) }
+
   var stretches = List<Stretch<T>>(), front = Front<T> {}, now = whole.start
-  for next in samples.sorted_by(each => each.period.start) {
+  for at, next in samples {
+    invariant now < whole.end and fills(stretches, whole.start, now)
+    invariant front.sums_up(samples[..at]) and has_begun(samples, at, now, now)
+    invariant every stretch in stretches { is_faithful(stretch, samples) }
+
     if next.value is none { continue }
     front.lay_out(edit stretches, now, next.period.start)
     now = next.period.start
@@ -24,11 +81,39 @@ pub fn build<T: Equal + Copy + Owned>(samples: [Sample<T>], whole: Period) -> Li
   stretches
 }
 
+// The first `count` samples are missing or begin by `start`, and no other begins before `end`.
+spec fn has_begun<T>(samples: [Sample<T>], count: Int, start: Moment, end: Moment) -> Bool {
+  every at, source in samples {
+    if at < count {
+      source.value is none or source.period.start <= start
+    } else {
+      end <= source.period.start
+    }
+  }
+}
+
 // Of the samples that have begun, two are enough to tell what follows: it's disputed until the
 // rival ends, known until the leader ends, and unknown after that.
 type Front<T: Equal + Copy + Owned> {
   leader: Sample<T>? = none,  // the one that ends last
   rival: Sample<T>? = none,   // the one that ends last, of those that disagree with the leader
+}
+
+spec fn Front.sums_up(self, begun: [Sample<T>]) -> Bool {
+  leader = @leader else return @rival is none and every source in begun { source.value is none }
+  begun.has(leader)
+    and leader.value is not none
+    and (if @rival is some(rival) {
+      begun.has(rival)
+        and rival.value is not none
+        and rival.value != leader.value
+        and rival.period.end <= leader.period.end
+    })
+    and every source in begun {
+      source.value is none
+        or (source.value == leader.value and source.period.end <= leader.period.end)
+        or (@rival is some(rival) and source.period.end <= rival.period.end)
+    }
 }
 
 fn Front.admit(edit self, next: Sample<T>) {
@@ -46,10 +131,36 @@ fn Front.admit(edit self, next: Sample<T>) {
   }
 }
 
+// The stretch lies between `start` and `end`, and is what the front says of all of its period.
+spec fn Front.explains(self, stretch: Stretch<T>, start: Moment, end: Moment) -> Bool {
+  start <= stretch.period.start
+    and stretch.period.end <= end
+    and stretch == @first_stretch(stretch.period)
+}
+
 // Adds the stretches from `start` to `end`, between which no other sample begins.
 fn Front.lay_out(self, edit stretches: List<Stretch<T>>, start: Moment, end: Moment) {
+  proved require start <= end
+
+  claim every origin: Moment {
+    if fills(old stretches, origin, start) { fills(stretches, origin, end) }
+  }
+
+  claim every stretch in stretches {
+    (old stretches).has(stretch) or @explains(stretch, start, end)
+  }
+
   var now = start
   while now < end {
+    invariant start <= now <= end
+    invariant every origin: Moment {
+      if fills(old stretches, origin, start) { fills(stretches, origin, now) }
+    }
+
+    invariant every added in stretches {
+      (old stretches).has(added) or @explains(added, start, end)
+    }
+
     stretch = @first_stretch(Period { start: now, end })
     now = stretch.period.end
     stretches.push(stretch)
