@@ -19,17 +19,119 @@ pub data Doubt {
   may_end_later: Bool,
 }
 
+// The claims are worded in these terms, which call none of the code that they check.
+spec fn reads_dry(stretch: Stretch<Depth>, limit: Limit) -> Bool {
+  stretch.state is :known(depth) and depth < limit.depth
+}
+
+spec fn reads_wet(stretch: Stretch<Depth>, limit: Limit) -> Bool {
+  stretch.state is :known(depth) and depth >= limit.depth
+}
+
+spec fn is_long(water: [Stretch<Depth>], first: Int, last: Int, limit: Limit) -> Bool {
+  0 <= first <= last < water.size
+    and water[last].period.end - water[first].period.start > limit.max_dry
+}
+
+spec fn always_dry(water: [Stretch<Depth>], first: Int, last: Int, limit: Limit) -> Bool {
+  every at, stretch in water {
+    if first <= at <= last { reads_dry(stretch, limit) }
+  }
+}
+
+spec fn never_wet(water: [Stretch<Depth>], first: Int, last: Int, limit: Limit) -> Bool {
+  every at, stretch in water {
+    if first <= at <= last { not reads_wet(stretch, limit) }
+  }
+}
+
+spec fn shows_long_spell(water: [Stretch<Depth>], limit: Limit) -> Bool {
+  any first: Int, last: Int {
+    is_long(water, first, last, limit) and always_dry(water, first, last, limit)
+  }
+}
+
+spec fn allows_long_spell(water: [Stretch<Depth>], limit: Limit) -> Bool {
+  any first: Int, last: Int {
+    is_long(water, first, last, limit) and never_wet(water, first, last, limit)
+  }
+}
+
+spec fn has_spell_at_edge(water: [Stretch<Depth>], limit: Limit) -> Bool {
+  any at, stretch in water {
+    reads_dry(stretch, limit)
+      and (never_wet(water, 0, at, limit) or never_wet(water, at, water.size - 1, limit))
+  }
+}
+
 pub fn judge(water: [Stretch<Depth>], limit: Limit) -> Verdict {
-  spells = runs_of(water.map(stretch => is_dry(stretch, limit))).map(run => run.period(water))
+  proved require timeline.is_unbroken(water)
+
+  claim (result is :too_long(_)) == shows_long_spell(water, limit)
+  claim (result is :within_limit(_))
+    == not (allows_long_spell(water, limit) or has_spell_at_edge(water, limit))
+
+  proof ascends(water)
+  spells = measured_spells(water, limit)
   long_spells = spells.filter(spell => spell.length() > limit.max_dry)
   if not long_spells.is_empty() { return :too_long(long_spells) }
 
-  doubts = runs_of(water.map(stretch => may_be_dry(stretch, limit)))
-    .filter(run => leaves_doubt(run, water, limit))
-    .map(run => doubt_about(run, water, limit))
-  if not doubts.is_empty() { return :open(doubts) }
+  doubtful = doubtful_runs(water, limit)
+  if not doubtful.is_empty() {
+    return :open(doubtful.map(run => doubt_about(run, water, limit)))
+  }
 
   :within_limit(spells.map(spell => spell.length()).max())
+}
+
+// Whatever depths the gaps really held, a yes or a no was the truth.
+pub proof fn no_gap_overturns_an_answer(
+  water: [Stretch<Depth>],
+  truth: [Stretch<Depth>],
+  limit: Limit,
+) {
+  require timeline.is_unbroken(water), truth.size == water.size
+  require every at, stretch in water {
+    truth[at].period == stretch.period
+      and (stretch.state is not :known(_) or truth[at].state == stretch.state)
+  }
+
+  claim if judge(water, limit) is :too_long(_) { shows_long_spell(truth, limit) }
+  claim if judge(water, limit) is :within_limit(_) { not shows_long_spell(truth, limit) }
+}
+
+spec fn is_ascending(water: [Stretch<Depth>]) -> Bool {
+  every later in 0..water.size {
+    every at in 0..later { water[at].period.end <= water[later].period.start }
+  }
+}
+
+proof fn ascends(water: [Stretch<Depth>]) {
+  require timeline.is_unbroken(water)
+
+  claim is_ascending(water)
+
+  if water.size > 1 { ascends(water[..water.size - 1]) }
+}
+
+fn measured_spells(water: [Stretch<Depth>], limit: Limit) -> List<Period> {
+  proved require is_ascending(water)
+
+  claim (any spell in result { spell.length() > limit.max_dry }) == shows_long_spell(water, limit)
+
+  runs = runs_of(water.map(stretch => is_dry(stretch, limit)))
+  prove every run in runs { always_dry(water, run.first, run.last, limit) }
+  runs.map(run => run.period(water))
+}
+
+fn doubtful_runs(water: [Stretch<Depth>], limit: Limit) -> List<Run> {
+  proved require is_ascending(water)
+
+  claim (result.size > 0) == (allows_long_spell(water, limit) or has_spell_at_edge(water, limit))
+
+  runs = runs_of(water.map(stretch => may_be_dry(stretch, limit)))
+  prove every run in runs { never_wet(water, run.first, run.last, limit) }
+  runs.filter(run => leaves_doubt(run, water, limit))
 }
 
 fn is_dry(stretch: Stretch<Depth>, limit: Limit) -> Bool {
@@ -68,10 +170,37 @@ fn Run.period(self, water: [Stretch<Depth>]) -> Period {
   Period { start: water[@first].period.start, end: water[@last].period.end }
 }
 
+spec fn Run.is_whole(self, flags: [Bool]) -> Bool {
+  0 <= @first <= @last < flags.size
+    and (every at, flag in flags {
+      if @first <= at <= @last { flag }
+    })
+    and (@first == 0 or not flags[@first - 1])
+    and (@last == flags.size - 1 or not flags[@last + 1])
+}
+
+spec fn is_in_a_run(runs: [Run], at: Int) -> Bool {
+  any run in runs { run.first <= at <= run.last }
+}
+
 // Returns the runs of true flags, each as long as it can be.
 fn runs_of(flags: [Bool]) -> List<Run> {
+  claim every run in result { run.is_whole(flags) }
+  claim every at, flag in flags {
+    if flag { is_in_a_run(result, at) }
+  }
+
   var runs = List<Run>(), first = 0
   for at, flag in flags {
+    invariant 0 <= first <= at and (first == 0 or not flags[first - 1])
+    invariant every done in first..at { flags[done] }
+    invariant every run in runs { run.is_whole(flags) }
+    invariant every done in 0..at {
+      if flags[done] and (done < first or at == flags.size or not flags[at]) {
+        is_in_a_run(runs, done)
+      }
+    }
+
     if not flag {
       first = at + 1
     } else if at + 1 == flags.size or not flags[at + 1] {
