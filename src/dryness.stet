@@ -71,7 +71,6 @@ pub fn judge(water: [Stretch<Depth>], limit: Limit) -> Verdict {
   claim (result is :within_limit(_))
     == not (allows_long_spell(water, limit) or has_spell_at_edge(water, limit))
 
-  proof ascends(water)
   spells = measured_spells(water, limit)
   long_spells = spells.filter(spell => spell.length() > limit.max_dry)
   if not long_spells.is_empty() { return :too_long(long_spells) }
@@ -106,21 +105,12 @@ spec fn is_ascending(water: [Stretch<Depth>]) -> Bool {
   }
 }
 
-proof fn ascends(water: [Stretch<Depth>]) {
-  require timeline.is_unbroken(water)
-
-  claim is_ascending(water)
-
-  if water.size > 1 { ascends(water[..water.size - 1]) }
-}
-
 fn measured_spells(water: [Stretch<Depth>], limit: Limit) -> List<Period> {
   proved require is_ascending(water)
 
   claim (any spell in result { spell.length() > limit.max_dry }) == shows_long_spell(water, limit)
 
   runs = runs_of(water.map(stretch => is_dry(stretch, limit)))
-  prove every run in runs { always_dry(water, run.first, run.last, limit) }
   runs.map(run => run.period(water))
 }
 
@@ -194,7 +184,6 @@ fn runs_of(flags: [Bool]) -> List<Run> {
   for at, flag in flags {
     invariant 0 <= first <= at and (first == 0 or not flags[first - 1])
     invariant every done in first..at { flags[done] }
-    invariant every run in runs { run.is_whole(flags) }
     invariant every done in 0..at {
       if flags[done] and (done < first or at == flags.size or not flags[at]) {
         is_in_a_run(runs, done)

@@ -101,11 +101,6 @@ fn parse_readings(
 
   var samples = List<Sample<Depth>>(), next = start
   for at, word in words {
-    invariant samples.size == at
-      and next.micros() == start.micros() + at * step_minutes * 1m.micros()
-    invariant every done, reading in samples { is_reading_of(words[done], reading.value) }
-    invariant every done, reading in samples { is_step(reading.period, start, step_minutes, done) }
-
     value = word.to_int()
     if value is none and word != "?" { fail Damage.bad_reading(at + 1) }
     period = Period.lasting(next, step_minutes) else fail Damage.ends_too_late

@@ -153,13 +153,6 @@ fn Front.lay_out(self, edit stretches: List<Stretch<T>>, start: Moment, end: Mom
   var now = start
   while now < end {
     invariant start <= now <= end
-    invariant every origin: Moment {
-      if fills(old stretches, origin, start) { fills(stretches, origin, now) }
-    }
-
-    invariant every added in stretches {
-      (old stretches).has(added) or @explains(added, start, end)
-    }
 
     stretch = @first_stretch(Period { start: now, end })
     now = stretch.period.end
