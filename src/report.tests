@@ -1,0 +1,57 @@
+import ./helpers { sealed }
+import ./sample { Position }
+
+type StartHour = Int where 0 <= it <= 9
+type SmallDepth = Int where -2 <= it <= 1
+
+// A record of three hourly readings.
+data Logged { start: StartHour, readings: [SmallDepth?; 3], is_cut_short: Bool }
+
+fn Logged.line(self) -> Text {
+  words = @readings.map(reading => if reading is some(depth) { "{depth}" } else { "?" })
+  var line = sealed("D a 2026-06-01T{@start.zero_pad(2)}:00 60 {words.join(" ")}")
+  if @is_cut_short { line.truncate(line.size - 1) }
+  line
+}
+
+// This follows README.md, and calls none of the program's code.
+fn expected_label(records: [Logged], hour: Int) -> Text? {
+  intact = records.filter(logged => not logged.is_cut_short)
+  if intact.all(logged => hour < logged.start) { return none }
+  if intact.all(logged => hour >= logged.start + 3) { return none }
+
+  depths = intact
+    .filter(logged => logged.start <= hour < logged.start + 3)
+    .filter_map(logged => logged.readings[hour - logged.start])
+  depth = depths.first() else return "unknown"
+  if depths.any(other => other != depth) { return "disputed" }
+  if depth >= 0 { "flooded" } else { "underground" }
+}
+
+fn printed_labels(printed: Str, hour: Int) -> List<Text> {
+  clock = "{hour.zero_pad(2)}:00"
+  var labels = List<Text>()
+  for line in printed.lines() {
+    words = line.words().list()
+    if words is [_, start, "to", _, end, _, label, ..] and start <= clock < end {
+      labels.push(label)
+    }
+  }
+
+  labels
+}
+
+test "each hour is printed once, as the intact records describe it" (records: List<Logged>) {
+  var logged_farm = Farm.new()
+  for at, logged in records {
+    logged_farm.add_line(logged.line(), Position { trace: 0, line: at + 1 }) catch _ {}
+  }
+
+  expect logged_farm.damaged_count == records.count(logged => logged.is_cut_short)
+  printed = text(logged_farm, none, ["trace"])
+  for hour in 0..13 {
+    labels = printed_labels(printed, hour)
+    expect labels.size <= 1
+    expect labels.first() == expected_label(records, hour)
+  }
+}
