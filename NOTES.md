@@ -11,5 +11,17 @@
 2. A valid depth, however negative, is never dropped as missing.
 3. A timeline shows every minute of its field's period once, and says only what the records say about that minute, for gates as for water.
 4. I'm told that a field was too dry for too long exactly when measured time alone shows it.
-5. I'm never told that a field was fine when a gap could hide a spell that was too long.
+5. I'm never told that a field was fine over a period when a gap in it could hide a spell that was too long.
 6. A damaged record is reported with its position. It adds nothing to a timeline, and spoils no record on another line.
+
+## Other rules
+- A field's period runs from its earliest intact record to the end of its latest, counting gates and missing readings.
+- Nothing in a damaged record is trusted, not even its field or its time. So after any damage, every NO warns that a spell could lie outside the period.
+- Water that's exactly at the limit isn't drier than it, and a spell of exactly `--max-dry` isn't too long.
+- `--limit` and `--max-dry` go together, and have no defaults. A positive limit is above the surface, and the report says so.
+- Under a YES, only the measured spells are listed, and not other times that gaps leave open.
+- A `?` doesn't dispute a value that another record gives for the same time.
+- If more than two records disagree, two of them are named. A dispute isn't damage, and doesn't change the exit code.
+- Fields and gates are printed in order of their names, which are compared byte for byte.
+- Blank lines are skipped. A trace has no comments, since damage could turn a record into one and hide it.
+- If any trace can't be read, no report is printed.
