@@ -23,7 +23,11 @@ spec fn fills<T>(stretches: [Stretch<T>], start: Moment, end: Moment) -> Bool {
 
 // Some sample gives this value for all of the period.
 spec fn is_attested<T: Equal + Copy>(samples: [Sample<T>], period: Period, value: T) -> Bool {
-  any source in samples { source.period.covers(period) and source.value == value }
+  any source in samples {
+    source.period.start <= period.start
+      and period.end <= source.period.end
+      and source.value == value
+  }
 }
 
 // No sample gives any other value for any part of the period.
