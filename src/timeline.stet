@@ -30,6 +30,20 @@ spec fn is_attested<T: Equal + Copy>(samples: [Sample<T>], period: Period, value
   }
 }
 
+// The record that's named gives this value for all of the period.
+spec fn is_witnessed<T: Equal + Copy>(
+  samples: [Sample<T>],
+  period: Period,
+  witness: Witness<T>,
+) -> Bool {
+  any source in samples {
+    source.position == witness.position
+      and source.period.start <= period.start
+      and period.end <= source.period.end
+      and source.value == witness.value
+  }
+}
+
 // No sample gives any other value for any part of the period.
 spec fn is_unopposed<T: Equal + Copy>(samples: [Sample<T>], period: Period, value: T?) -> Bool {
   every source in samples {
@@ -44,16 +58,16 @@ spec fn is_faithful<T: Equal + Copy>(stretch: Stretch<T>, samples: [Sample<T>]) 
   match stretch.state {
     :known(value) => is_attested(samples, period, value) and is_unopposed(samples, period, value)
     :unknown => is_unopposed(samples, period, none)
-    :disputed(a, b) => a.value != b.value
-      and is_attested(samples, period, a.value)
-      and is_attested(samples, period, b.value)
+    :disputed(a, b) =>
+      a.value != b.value and is_witnessed(samples, period, a) and is_witnessed(samples, period, b)
   }
 }
 
 pub fn build<T: Equal + Copy + Owned>(samples: [Sample<T>], whole: Period) -> List<Stretch<T>> {
   require samples.all(each => whole.covers(each.period))
 
-  // Every instant is shown once, no value is made up, and none is lost.
+  // Every instant is shown once, no value is made up, none is lost, and a dispute names the
+  // records that disagree.
   claim fills(result, whole.start, whole.end)
   claim every stretch in result { is_faithful(stretch, samples) }
 

@@ -33,6 +33,27 @@ test "only the time on which records disagree is disputed" {
   ]
 }
 
+fn on_line(line: Int, source: Sample<Int>) -> Sample<Int> {
+  Sample { ..source, position: Position { trace: 0, line } }
+}
+
+fn witness(line: Int, value: Int) -> Witness<Int> {
+  Witness { value, position: Position { trace: 0, line } }
+}
+
+test "a dispute names the records that disagree at that time, and not one that has ended" {
+  samples = [
+    on_line(1, reading(0, 2, 40)),
+    on_line(2, reading(0, 5, -7)),
+    on_line(3, reading(1, 4, 40)),
+  ]
+  expect build(samples, hours(0, 5)) == [
+    stretch(0, 1, :disputed(witness(2, -7), witness(1, 40))),
+    stretch(1, 4, :disputed(witness(2, -7), witness(3, 40))),
+    stretch(4, 5, :known(-7)),
+  ]
+}
+
 type StartHour = Int where 0 <= it <= 7
 type HourCount = Int where 1 <= it <= 5
 type SmallDepth = Int where -1 <= it <= 1
