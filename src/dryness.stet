@@ -64,12 +64,71 @@ spec fn has_spell_at_edge(water: [Stretch<Depth>], limit: Limit) -> Bool {
   }
 }
 
+spec fn is_span(period: Period, water: [Stretch<Depth>], first: Int, last: Int) -> Bool {
+  0 <= first <= last < water.size
+    and period.start == water[first].period.start
+    and period.end == water[last].period.end
+}
+
+// These stretches all read dry, and those on either side of them don't.
+spec fn is_spell(water: [Stretch<Depth>], first: Int, last: Int, limit: Limit) -> Bool {
+  0 <= first <= last < water.size
+    and always_dry(water, first, last, limit)
+    and (first == 0 or not reads_dry(water[first - 1], limit))
+    and (last == water.size - 1 or not reads_dry(water[last + 1], limit))
+}
+
+// Each of the periods is a whole spell that's longer than `over`, and each such spell is there
+// once, in order of time.
+spec fn lists_spells(
+  spells: [Period],
+  water: [Stretch<Depth>],
+  limit: Limit,
+  over: Duration,
+) -> Bool {
+  is_in_order(spells)
+    and (every spell in spells {
+      spell.end - spell.start > over and any first: Int, last: Int {
+        is_spell(water, first, last, limit) and is_span(spell, water, first, last)
+      }
+    })
+    and every first: Int, last: Int {
+      if is_spell(water, first, last, limit)
+          and water[last].period.end - water[first].period.start > over {
+        any spell in spells { is_span(spell, water, first, last) }
+      }
+    }
+}
+
+spec fn is_in_order(periods: [Period]) -> Bool {
+  every later in 0..periods.size {
+    every at in 0..later { periods[at].end <= periods[later].start }
+  }
+}
+
+// Some spell lasts just this long and none lasts longer, or it's none and nothing reads dry.
+spec fn is_longest_spell(longest: Duration?, water: [Stretch<Depth>], limit: Limit) -> Bool {
+  length = longest else return every stretch in water { not reads_dry(stretch, limit) }
+  (any first: Int, last: Int {
+    is_spell(water, first, last, limit)
+      and water[last].period.end - water[first].period.start == length
+  })
+    and every first: Int, last: Int {
+      if is_spell(water, first, last, limit) {
+        water[last].period.end - water[first].period.start <= length
+      }
+    }
+}
+
 pub fn judge(water: [Stretch<Depth>], limit: Limit) -> Verdict {
   proved require timeline.is_unbroken(water)
 
   claim (result is :too_long(_)) == shows_long_spell(water, limit)
   claim (result is :within_limit(_))
     == not (allows_long_spell(water, limit) or has_spell_at_edge(water, limit))
+
+  claim if result is :too_long(spells) { lists_spells(spells, water, limit, limit.max_dry) }
+  claim if result is :within_limit(longest) { is_longest_spell(longest, water, limit) }
 
   spells = measured_spells(water, limit)
   long_spells = spells.filter(spell => spell.length() > limit.max_dry)
@@ -109,6 +168,10 @@ fn measured_spells(water: [Stretch<Depth>], limit: Limit) -> List<Period> {
   proved require is_ascending(water)
 
   claim (any spell in result { spell.length() > limit.max_dry }) == shows_long_spell(water, limit)
+  claim lists_spells(result, water, limit, 0s)
+  claim if result.size == 0 {
+    every stretch in water { not reads_dry(stretch, limit) }
+  }
 
   runs = runs_of(water.map(stretch => is_dry(stretch, limit)))
   runs.map(run => run.period(water))
@@ -173,8 +236,15 @@ spec fn is_in_a_run(runs: [Run], at: Int) -> Bool {
   any run in runs { run.first <= at <= run.last }
 }
 
+spec fn are_apart(runs: [Run]) -> Bool {
+  every later in 0..runs.size {
+    every at in 0..later { runs[at].last < runs[later].first }
+  }
+}
+
 // Returns the runs of true flags, each as long as it can be.
 fn runs_of(flags: [Bool]) -> List<Run> {
+  claim are_apart(result)
   claim every run in result { run.is_whole(flags) }
   claim every at, flag in flags {
     if flag { is_in_a_run(result, at) }
@@ -184,6 +254,11 @@ fn runs_of(flags: [Bool]) -> List<Run> {
   for at, flag in flags {
     invariant 0 <= first <= at and (first == 0 or not flags[first - 1])
     invariant every done in first..at { flags[done] }
+    invariant are_apart(runs)
+    invariant every run in runs {
+      run.last < at and (run.last < first or at == flags.size or not flags[at])
+    }
+
     invariant every done in 0..at {
       if flags[done] and (done < first or at == flags.size or not flags[at]) {
         is_in_a_run(runs, done)

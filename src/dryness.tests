@@ -47,6 +47,11 @@ test "a measured spell settles the answer, whatever the gaps hold" {
   expect verdict_on("dddd?????ddddd") == :too_long([hours(0, 4), hours(9, 14)])
 }
 
+test "a YES lists just the spells that are too long, and a NO gives the longest" {
+  expect verdict_on("dd~dddd?ddd~ddddd") == :too_long([hours(3, 7), hours(12, 17)])
+  expect verdict_on("~d~ddd~dd~") == :within_limit(3h)
+}
+
 test "a gap neither joins two spells nor parts them" {
   expect verdict_on(each("~dd?dd~", "~dd!dd~")) == :open([doubt(1, 6, 4h)])
 }
