@@ -19,6 +19,8 @@ pub data Doubt {
   may_end_later: Bool,
 }
 
+pub fn Doubt.in_gaps(self) -> Duration { @period.length() - @measured_dry }
+
 // The claims are worded in these terms, which call none of the code that they check.
 spec fn reads_dry(stretch: Stretch<Depth>, limit: Limit) -> Bool {
   stretch.state is :known(depth) and depth < limit.depth
@@ -120,6 +122,59 @@ spec fn is_longest_spell(longest: Duration?, water: [Stretch<Depth>], limit: Lim
     }
 }
 
+// No reading in these stretches is wet, the ones on either side are, and either they last too long
+// or they hold a dry reading and reach an end of the records.
+spec fn is_doubtful(water: [Stretch<Depth>], first: Int, last: Int, limit: Limit) -> Bool {
+  0 <= first <= last < water.size
+    and never_wet(water, first, last, limit)
+    and (first == 0 or reads_wet(water[first - 1], limit))
+    and (last == water.size - 1 or reads_wet(water[last + 1], limit))
+    and (is_long(water, first, last, limit)
+      or ((first == 0 or last == water.size - 1)
+        and any at in first..=last { reads_dry(water[at], limit) }))
+}
+
+spec fn micros_in(stretch: Stretch<Depth>) -> Int {
+  stretch.period.end.micros() - stretch.period.start.micros()
+}
+
+spec fn micros_dry(stretches: [Stretch<Depth>], limit: Limit) -> Int {
+  stretches.sum(stretch => if reads_dry(stretch, limit) { micros_in(stretch) } else { 0 })
+}
+
+spec fn micros_in_gaps(stretches: [Stretch<Depth>]) -> Int {
+  stretches.sum(stretch => if stretch.state is :known(_) { 0 } else { micros_in(stretch) })
+}
+
+spec fn describes(
+  doubt: Doubt,
+  water: [Stretch<Depth>],
+  first: Int,
+  last: Int,
+  limit: Limit,
+) -> Bool {
+  is_span(doubt.period, water, first, last)
+    and doubt.measured_dry.micros() == micros_dry(water[first..last + 1], limit)
+    and doubt.in_gaps().micros() == micros_in_gaps(water[first..last + 1])
+    and doubt.may_begin_earlier == (first == 0)
+    and doubt.may_end_later == (last == water.size - 1)
+}
+
+// Each doubt describes a doubtful time, and each such time is there once, in order.
+spec fn lists_doubts(doubts: [Doubt], water: [Stretch<Depth>], limit: Limit) -> Bool {
+  is_in_order(doubts.map(doubt => doubt.period))
+    and (every doubt in doubts {
+      any first: Int, last: Int {
+        is_doubtful(water, first, last, limit) and describes(doubt, water, first, last, limit)
+      }
+    })
+    and every first: Int, last: Int {
+      if is_doubtful(water, first, last, limit) {
+        any doubt in doubts { is_span(doubt.period, water, first, last) }
+      }
+    }
+}
+
 pub fn judge(water: [Stretch<Depth>], limit: Limit) -> Verdict {
   proved require timeline.is_unbroken(water)
 
@@ -128,6 +183,7 @@ pub fn judge(water: [Stretch<Depth>], limit: Limit) -> Verdict {
     == not (allows_long_spell(water, limit) or has_spell_at_edge(water, limit))
 
   claim if result is :too_long(spells) { lists_spells(spells, water, limit, limit.max_dry) }
+  claim if result is :open(doubts) { lists_doubts(doubts, water, limit) }
   claim if result is :within_limit(longest) { is_longest_spell(longest, water, limit) }
 
   spells = measured_spells(water, limit)
@@ -181,9 +237,22 @@ fn doubtful_runs(water: [Stretch<Depth>], limit: Limit) -> List<Run> {
   proved require is_ascending(water)
 
   claim (result.size > 0) == (allows_long_spell(water, limit) or has_spell_at_edge(water, limit))
+  claim are_apart(result)
+  claim every run in result { is_doubtful(water, run.first, run.last, limit) }
+  claim every first: Int, last: Int {
+    if is_doubtful(water, first, last, limit) { result.has(Run { first, last }) }
+  }
 
   runs = runs_of(water.map(stretch => may_be_dry(stretch, limit)))
   prove every run in runs { never_wet(water, run.first, run.last, limit) }
+
+  // A time with no wet reading lies within one run.
+  prove every first: Int, last: Int {
+    if 0 <= first <= last < water.size and never_wet(water, first, last, limit) {
+      any run in runs { run.first <= first and last <= run.last }
+    }
+  }
+
   runs.filter(run => leaves_doubt(run, water, limit))
 }
 
@@ -203,8 +272,21 @@ fn leaves_doubt(run: Run, water: [Stretch<Depth>], limit: Limit) -> Bool {
 }
 
 fn doubt_about(run: Run, water: [Stretch<Depth>], limit: Limit) -> Doubt {
+  proved require timeline.is_unbroken(water)
+  proved require 0 <= run.first <= run.last < water.size
+    and never_wet(water, run.first, run.last, limit)
+
+  claim describes(result, water, run.first, run.last, limit)
+
+  stretches = water[run.first..run.last + 1]
   var measured_dry = 0s
-  for stretch in water[run.first..run.last + 1] {
+  for at, stretch in stretches {
+    invariant measured_dry.micros() == micros_dry(stretches[..at], limit)
+    invariant measured_dry >= 0s and micros_in_gaps(stretches[..at]) >= 0
+    invariant at == 0
+      or measured_dry.micros() + micros_in_gaps(stretches[..at])
+        == stretches[at - 1].period.end.micros() - stretches[0].period.start.micros()
+
     if is_dry(stretch, limit) { measured_dry += stretch.period.length() }
   }
 

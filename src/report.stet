@@ -127,7 +127,7 @@ fn verdict_text(verdict: Verdict, limit: Limit) -> Text {
 
 fn doubt_row(doubt: Doubt) -> Row {
   var detail = "{length_text(doubt.measured_dry)} measured dry"
-  in_gaps = doubt.period.length() - doubt.measured_dry
+  in_gaps = doubt.in_gaps()
   if in_gaps > 0s { detail += ", {length_text(in_gaps)} in gaps" }
   if doubt.may_begin_earlier { detail += ", no records before it" }
   if doubt.may_end_later { detail += ", no records after it" }
