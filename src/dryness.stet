@@ -1,4 +1,6 @@
 // Decides whether a field stayed drier than the grower's limit for too long.
+part truth
+
 import ./period { Period }
 import ./sample { Depth }
 import ./timeline { Stretch }
@@ -196,22 +198,6 @@ pub fn judge(water: [Stretch<Depth>], limit: Limit) -> Verdict {
   }
 
   :within_limit(spells.map(spell => spell.length()).max())
-}
-
-// Whatever depths the gaps really held, a yes or a no was the truth.
-pub proof fn no_gap_overturns_an_answer(
-  water: [Stretch<Depth>],
-  truth: [Stretch<Depth>],
-  limit: Limit,
-) {
-  require timeline.is_unbroken(water), truth.size == water.size
-  require every at, stretch in water {
-    truth[at].period == stretch.period
-      and (stretch.state is not :known(_) or truth[at].state == stretch.state)
-  }
-
-  claim if judge(water, limit) is :too_long(_) { shows_long_spell(truth, limit) }
-  claim if judge(water, limit) is :within_limit(_) { not shows_long_spell(truth, limit) }
 }
 
 spec fn is_ascending(water: [Stretch<Depth>]) -> Bool {

@@ -5,7 +5,13 @@ import time
 // Includes `start`, but not `end`.
 pub data Period { start: Moment, end: Moment } where start < end
 
-pub fn Period.length(self) -> Duration { @end - @start }
+pub fn Period.length(self) -> Duration {
+  claim result.micros() == @end.micros() - @start.micros()
+
+  @end - @start
+}
+
+pub spec fn Period.includes(self, moment: Moment) -> Bool { @start <= moment < @end }
 
 pub fn Period.covers(self, other: Period) -> Bool { @start <= other.start and other.end <= @end }
 

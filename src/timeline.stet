@@ -14,7 +14,7 @@ pub spec fn is_unbroken<T>(stretches: [Stretch<T>]) -> Bool {
   every at in 1..stretches.size { stretches[at - 1].period.end == stretches[at].period.start }
 }
 
-spec fn fills<T>(stretches: [Stretch<T>], start: Moment, end: Moment) -> Bool {
+pub spec fn fills<T>(stretches: [Stretch<T>], start: Moment, end: Moment) -> Bool {
   if stretches.size == 0 { return start == end }
   is_unbroken(stretches)
     and stretches[0].period.start == start

@@ -1,0 +1,126 @@
+// Compares the answers with what the water really did.
+part of dryness
+
+// The real depth at every instant. It may change at any time, and any number of times in a gap.
+pub spec data Truth { depths: SpecMap<Moment, Depth>, otherwise: Depth }
+
+spec fn Truth.depth_at(self, moment: Moment) -> Int { @depths.get(moment) else @otherwise }
+
+spec fn was_dry(period: Period, truth: Truth, limit: Limit) -> Bool {
+  every moment: Moment {
+    if period.includes(moment) { truth.depth_at(moment) < limit.depth }
+  }
+}
+
+spec fn is_true_where_known(water: [Stretch<Depth>], truth: Truth) -> Bool {
+  every stretch in water {
+    every moment: Moment {
+      if stretch.period.includes(moment) and stretch.state is :known(depth) {
+        truth.depth_at(moment) == depth
+      }
+    }
+  }
+}
+
+// Whatever the gaps really held, each spell under a YES happened, and a NO missed none.
+pub proof fn no_gap_overturns_an_answer(
+  water: [Stretch<Depth>],
+  whole: Period,
+  truth: Truth,
+  limit: Limit,
+) {
+  require timeline.fills(water, whole.start, whole.end), is_true_where_known(water, truth)
+
+  claim if judge(water, limit) is :too_long(spells) {
+    spells.size > 0 and every spell in spells {
+      spell.length() > limit.max_dry and was_dry(spell, truth, limit)
+    }
+  }
+
+  claim if judge(water, limit) is :within_limit(_) {
+    every spell: Period {
+      if whole.covers(spell) and was_dry(spell, truth, limit) { spell.length() <= limit.max_dry }
+    }
+  }
+
+  prove every first: Int, last: Int, spell: Period {
+    if is_span(spell, water, first, last) and always_dry(water, first, last, limit) {
+      was_dry(spell, truth, limit)
+    }
+  } by {
+    measured_spell_happened(water, first, last, spell, truth, limit)
+  }
+
+  prove every spell: Period {
+    if whole.covers(spell) and was_dry(spell, truth, limit) and spell.length() > limit.max_dry {
+      allows_long_spell(water, limit)
+    }
+  } by {
+    real_spell_is_allowed(water, whole, spell, truth, limit)
+  }
+}
+
+// The first stretch that ends after the moment, or the size if there's none.
+spec fn index_at(water: [Stretch<Depth>], moment: Moment) -> Int {
+  opaque
+
+  claim 0 <= result <= water.size
+  claim every at in 0..result { water[at].period.end <= moment }
+  claim result == water.size or moment < water[result].period.end
+
+  water.find_where(stretch => moment < stretch.period.end) else water.size
+}
+
+proof fn measured_spell_happened(
+  water: [Stretch<Depth>],
+  first: Int,
+  last: Int,
+  spell: Period,
+  truth: Truth,
+  limit: Limit,
+) {
+  require timeline.is_unbroken(water), is_true_where_known(water, truth)
+  require is_span(spell, water, first, last), always_dry(water, first, last, limit)
+
+  claim was_dry(spell, truth, limit)
+
+  prove is_ascending(water)
+  prove every moment: Moment {
+    if spell.includes(moment) { truth.depth_at(moment) < limit.depth }
+  } by {
+    spec at = index_at(water, moment)
+    prove first <= at <= last and water[at].period.includes(moment)
+  }
+}
+
+proof fn real_spell_is_allowed(
+  water: [Stretch<Depth>],
+  whole: Period,
+  spell: Period,
+  truth: Truth,
+  limit: Limit,
+) {
+  require timeline.fills(water, whole.start, whole.end), is_true_where_known(water, truth)
+  require whole.covers(spell), was_dry(spell, truth, limit), spell.length() > limit.max_dry
+
+  claim allows_long_spell(water, limit)
+
+  prove is_ascending(water)
+
+  spec first = index_at(water, spell.start)
+  spec last = index_at(water, spell.end - 1us)
+  prove is_long(water, first, last, limit)
+  prove every at in first..=last { not reads_wet(water[at], limit) } by {
+    spec moment = max(spell.start, water[at].period.start)
+    prove spell.includes(moment) and water[at].period.includes(moment)
+  }
+
+  long_time_is_allowed(water, first, last, limit)
+}
+
+// Names the positions that the `any` in `allows_long_spell` asks for, which saves a long search.
+proof fn long_time_is_allowed(water: [Stretch<Depth>], first: Int, last: Int, limit: Limit) {
+  require is_long(water, first, last, limit), never_wet(water, first, last, limit)
+
+  claim allows_long_spell(water, limit)
+}
