@@ -2,7 +2,7 @@
 part truth
 
 import ./period { Period }
-import ./sample { Depth }
+import ./sample { Depth, Sample }
 import ./timeline { Stretch }
 
 // The water may stay lower than `depth` for up to `max_dry` at a time.

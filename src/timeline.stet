@@ -53,7 +53,7 @@ spec fn is_unopposed<T: Equal + Copy>(samples: [Sample<T>], period: Period, valu
   }
 }
 
-spec fn is_faithful<T: Equal + Copy>(stretch: Stretch<T>, samples: [Sample<T>]) -> Bool {
+pub spec fn is_faithful<T: Equal + Copy>(stretch: Stretch<T>, samples: [Sample<T>]) -> Bool {
   period = stretch.period
   match stretch.state {
     :known(value) => is_attested(samples, period, value) and is_unopposed(samples, period, value)

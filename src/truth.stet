@@ -1,4 +1,4 @@
-// Compares the answers with what the water really did.
+// Compares the answers with what the water really did, and with the readings themselves.
 part of dryness
 
 // The real depth at every instant. It may change at any time, and any number of times in a gap.
@@ -60,6 +60,144 @@ pub proof fn no_gap_overturns_an_answer(
   }
 }
 
+// A reading gives a dry depth for the moment, and no other gives a different one.
+spec fn is_measured_dry(readings: [Sample<Depth>], moment: Moment, limit: Limit) -> Bool {
+  any reading in readings {
+    reading.period.includes(moment)
+      and (reading.value is some(depth) and depth < limit.depth)
+      and every other in readings {
+        if other.period.includes(moment) { other.value is none or other.value == reading.value }
+      }
+  }
+}
+
+spec fn is_measured_spell(readings: [Sample<Depth>], spell: Period, limit: Limit) -> Bool {
+  every moment: Moment {
+    if spell.includes(moment) { is_measured_dry(readings, moment, limit) }
+  }
+}
+
+// Whenever any readings give a depth, at least one of them is right.
+spec fn is_true_where_read(readings: [Sample<Depth>], truth: Truth) -> Bool {
+  every reading in readings {
+    every moment: Moment {
+      if reading.period.includes(moment) and reading.value is not none {
+        any other in readings {
+          other.period.includes(moment) and other.value == truth.depth_at(moment)
+        }
+      }
+    }
+  }
+}
+
+// Rules 4 and 5 of NOTES.md, from a field's readings to its answer, with no word about stretches.
+pub proof fn answers_follow_from_the_readings(
+  readings: [Sample<Depth>],
+  whole: Period,
+  truth: Truth,
+  limit: Limit,
+) {
+  require every reading in readings { whole.covers(reading.period) }
+
+  claim if timeline.build(readings, whole) returns water and judge(water, limit) returns verdict {
+    (verdict is :too_long(_)) == any spell: Period {
+      spell.length() > limit.max_dry and is_measured_spell(readings, spell, limit)
+    }
+  }
+
+  claim if timeline.build(readings, whole) returns water and judge(water, limit) returns verdict {
+    if verdict is :within_limit(_) and is_true_where_read(readings, truth) {
+      every spell: Period {
+        if whole.covers(spell) and was_dry(spell, truth, limit) { spell.length() <= limit.max_dry }
+      }
+    }
+  }
+
+  if timeline.build(readings, whole) returns water {
+    prove every first: Int, last: Int, spell: Period {
+      if is_span(spell, water, first, last) and always_dry(water, first, last, limit) {
+        is_measured_spell(readings, spell, limit)
+      }
+    } by {
+      shown_spell_was_measured(readings, water, first, last, spell, limit)
+    }
+
+    prove every spell: Period {
+      if spell.length() > limit.max_dry and is_measured_spell(readings, spell, limit) {
+        shows_long_spell(water, limit)
+      }
+    } by {
+      measured_spell_is_shown(readings, water, whole, spell, limit)
+    }
+
+    // The first spell that's listed is the one that the claim says exists.
+    prove if judge(water, limit) is :too_long(spells) {
+      spells.size > 0
+        and spells[0].length() > limit.max_dry
+        and is_measured_spell(readings, spells[0], limit)
+    }
+
+    if is_true_where_read(readings, truth) {
+      prove is_true_where_known(water, truth)
+      no_gap_overturns_an_answer(water, whole, truth, limit)
+    }
+  }
+}
+
+proof fn shown_spell_was_measured(
+  readings: [Sample<Depth>],
+  water: [Stretch<Depth>],
+  first: Int,
+  last: Int,
+  spell: Period,
+  limit: Limit,
+) {
+  require timeline.is_unbroken(water),
+    every stretch in water { timeline.is_faithful(stretch, readings) }
+  require is_span(spell, water, first, last), always_dry(water, first, last, limit)
+
+  claim is_measured_spell(readings, spell, limit)
+
+  prove is_ascending(water)
+  prove every moment: Moment {
+    if spell.includes(moment) { is_measured_dry(readings, moment, limit) }
+  } by {
+    spec at = index_at(water, moment)
+    prove first <= at <= last and water[at].period.includes(moment)
+  }
+}
+
+proof fn measured_spell_is_shown(
+  readings: [Sample<Depth>],
+  water: [Stretch<Depth>],
+  whole: Period,
+  spell: Period,
+  limit: Limit,
+) {
+  require every reading in readings { whole.covers(reading.period) }
+  require timeline.fills(water, whole.start, whole.end),
+    every stretch in water { timeline.is_faithful(stretch, readings) }
+  require spell.length() > limit.max_dry, is_measured_spell(readings, spell, limit)
+
+  claim shows_long_spell(water, limit)
+
+  prove is_ascending(water)
+  prove is_measured_dry(readings, spell.start, limit)
+    and is_measured_dry(readings, spell.end - 1us, limit)
+  prove whole.covers(spell)
+
+  spec first = index_at(water, spell.start)
+  spec last = index_at(water, spell.end - 1us)
+  prove is_long(water, first, last, limit)
+  prove every at in first..=last { reads_dry(water[at], limit) } by {
+    spec moment = max(spell.start, water[at].period.start)
+    prove spell.includes(moment) and water[at].period.includes(moment)
+    prove is_measured_dry(readings, moment, limit)
+  }
+
+  long_time_counts(water, first, last, limit)
+}
+
 // The first stretch that ends after the moment, or the size if there's none.
 spec fn index_at(water: [Stretch<Depth>], moment: Moment) -> Int {
   opaque
@@ -115,12 +253,13 @@ proof fn real_spell_is_allowed(
     prove spell.includes(moment) and water[at].period.includes(moment)
   }
 
-  long_time_is_allowed(water, first, last, limit)
+  long_time_counts(water, first, last, limit)
 }
 
-// Names the positions that the `any` in `allows_long_spell` asks for, which saves a long search.
-proof fn long_time_is_allowed(water: [Stretch<Depth>], first: Int, last: Int, limit: Limit) {
-  require is_long(water, first, last, limit), never_wet(water, first, last, limit)
+// Names the positions that each `any` asks for, which saves a long search.
+proof fn long_time_counts(water: [Stretch<Depth>], first: Int, last: Int, limit: Limit) {
+  require is_long(water, first, last, limit)
 
-  claim allows_long_spell(water, limit)
+  claim if never_wet(water, first, last, limit) { allows_long_spell(water, limit) }
+  claim if always_dry(water, first, last, limit) { shows_long_spell(water, limit) }
 }
