@@ -31,9 +31,14 @@ pub Period is Shown {
   fn text(self) -> Text { "{time_text(@start)} to {time_text(@end)}" }
 }
 
+// The time, in microseconds since 1970, is no later than the last millisecond of the year 9999.
+pub spec fn is_in_calendar(micros: Int) -> Bool { micros <= 253_402_300_799_999_000 }
+
 // Returns none if the period would be empty, or would end after the calendar does, in the year
 // 9999.
 pub fn Period.lasting(start: Moment, minutes: Int) -> Period? {
+  claim (result is not none)
+    == (minutes >= 1 and is_in_calendar(start.micros() + minutes * 1m.micros()))
   claim if result is some(period) {
     period.start == start and period.length().micros() == 1m.micros() * minutes
   }

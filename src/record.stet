@@ -1,7 +1,7 @@
 // Reads one line of a trace. README.md describes the format. A record takes nothing from the lines
 // before it, not even the time, so losing one can't shift or stretch what the others say.
 import crc
-import ./period { Period, parse_time }
+import ./period { Period, is_in_calendar, parse_time }
 import ./sample { Depth, GateState, Position, Sample }
 
 pub data Record { field: Text, content: Content }
@@ -78,29 +78,56 @@ spec fn is_step(period: Period, start: Moment, step_minutes: Int, index: Int) ->
     and period.end.micros() == period.start.micros() + step
 }
 
+spec fn is_reading(word: Str) -> Bool { word == "?" or word.to_int() is not none }
+
+spec fn readings_fit(words: [Str], start: Moment, step_minutes: Int) -> Bool {
+  is_in_calendar(start.micros() + words.size * (step_minutes * 1m.micros()))
+}
+
+// Each word is one sample, in its own step of time.
+spec fn are_readings_of(
+  samples: [Sample<Depth>],
+  words: [Str],
+  start: Moment,
+  step_minutes: Int,
+  position: Position,
+) -> Bool {
+  samples.size == words.size and every at, reading in samples {
+    is_reading_of(words[at], reading.value)
+      and is_step(reading.period, start, step_minutes, at)
+      and reading.position == position
+  }
+}
+
 fn parse_readings(
   words: [Str],
   start: Moment,
   step_minutes: Int,
   position: Position,
 ) -> List<Sample<Depth>> {
-  // Each word becomes one sample, in its own step of time.
-  claim if succeeds { result.size == words.size }
-  claim if succeeds {
-    every at, reading in result { is_reading_of(words[at], reading.value) }
-  }
+  proved require words.size > 0 and step_minutes > 0
 
   claim if succeeds {
-    every at, reading in result { is_step(reading.period, start, step_minutes, at) }
+    are_readings_of(result, words, start, step_minutes, position)
   }
 
-  // No number is refused as a reading, and nor is the marker.
-  claim if fails Damage.bad_reading(_) {
-    any word in words { word != "?" and word.to_int() is none }
+  // Good readings are never refused, and the damage that's reported is really there.
+  claim succeeds
+    == ((every word in words { is_reading(word) }) and readings_fit(words, start, step_minutes))
+  claim if fails damage {
+    match damage {
+      :bad_reading(number) => 1 <= number <= words.size and not is_reading(words[number - 1])
+      :ends_too_late => not readings_fit(words, start, step_minutes)
+      else => false
+    }
   }
 
   var samples = List<Sample<Depth>>(), next = start
   for at, word in words {
+    invariant next.micros() == start.micros() + at * (step_minutes * 1m.micros())
+    invariant at == 0 or is_in_calendar(next.micros())
+    invariant every done in words[..at] { is_reading(done) }
+
     value = word.to_int()
     if value is none and word != "?" { fail Damage.bad_reading(at + 1) }
     period = Period.lasting(next, step_minutes) else fail Damage.ends_too_late
@@ -111,9 +138,66 @@ fn parse_readings(
   samples
 }
 
+// The number after a run's letter, or 0 if there isn't one.
+spec fn run_minutes(word: Str) -> Int {
+  claim result >= 0
+
+  if word.size == 0 { 0 } else { word.bytes[1..].parse_digits(10) else 0 }
+}
+
+spec fn is_run(word: Str) -> Bool { run_minutes(word) > 0 and word[0] is 'o' | 'c' | '?' }
+
+// When the last of the runs ends, in microseconds since 1970.
+spec fn end_of_runs(words: [Str], start: Moment) -> Int {
+  start.micros() + words.sum(word => run_minutes(word)) * 1m.micros()
+}
+
+spec fn is_state_of(word: Str, value: GateState?) -> Bool {
+  word.size > 0 and match value {
+    some(:open) => word[0] == 'o'
+    some(:closed) => word[0] == 'c'
+    none => word[0] == '?'
+  }
+}
+
+// Each word is one sample, which begins when the runs before it have ended.
+spec fn are_runs_of(
+  samples: [Sample<GateState>],
+  words: [Str],
+  start: Moment,
+  position: Position,
+) -> Bool {
+  samples.size == words.size and every at, run in samples {
+    is_state_of(words[at], run.value)
+      and run.period.start.micros() == end_of_runs(words[..at], start)
+      and run.period.length().micros() == run_minutes(words[at]) * 1m.micros()
+      and run.position == position
+  }
+}
+
 fn parse_runs(words: [Str], start: Moment, position: Position) -> List<Sample<GateState>> {
+  proved require words.size > 0
+
+  claim if succeeds { are_runs_of(result, words, start, position) }
+
+  // Good runs are never refused, and the damage that's reported is really there.
+  claim succeeds
+    == ((every word in words { is_run(word) }) and is_in_calendar(end_of_runs(words, start)))
+  claim if fails damage {
+    match damage {
+      :bad_run(number) => 1 <= number <= words.size and not is_run(words[number - 1])
+      :ends_too_late => not is_in_calendar(end_of_runs(words, start))
+      else => false
+    }
+  }
+
   var samples = List<Sample<GateState>>(), next = start
   for at, word in words {
+    invariant next.micros() == end_of_runs(words[..at], start)
+    invariant at == 0 or is_in_calendar(next.micros())
+    invariant every done in words[..at] { is_run(done) }
+    invariant are_runs_of(samples, words[..at], start, position)
+
     value: GateState? = match word[0] {
       'o' => :open
       'c' => :closed

@@ -59,6 +59,13 @@ test "a record with a good checksum can still be malformed" {
   for (body, damage) in cases { expect damage_in(sealed(body)) == damage }
 }
 
+test "a record may end in the last minute of the calendar, and no later" {
+  expect damage_in(sealed(each("D a 9999-12-31T23:57 1 5 ?", "G a 9999-12-31T23:57 inlet o1 ?1")))
+    is none
+  expect damage_in(sealed(each("D a 9999-12-31T23:58 1 5 ?", "G a 9999-12-31T23:58 inlet o1 ?1")))
+    == :ends_too_late
+}
+
 fn damage_in(line: [u8]) -> Damage? {
   _ = parse(line, position) catch damage { return damage }
   none
