@@ -67,6 +67,39 @@ test "a damaged record is reported by file and line, and leaves a gap" with scen
   })
 }
 
+test "each kind of damage is explained" with scenarios {
+  input = trace_of([
+    "D a\t2026-06-01T00:00 60 1",
+    "D a 2026-06-01T00:00 60",
+    "d a 2026-06-01T00:00 60 1",
+    "D a 2026-06-01 60 1",
+    "D a 2026-06-01T00:00 0 1",
+    "D a 2026-06-01T00:00 60 1 ? ERR",
+    "G a 2026-06-01T00:00 inlet o5 x5",
+    "G a 9999-12-31T23:00 inlet o60",
+  ])
+  stdout = """
+    There are no readable records.
+
+    Left out: 8 damaged records, which may be about fields or times not shown here.
+
+    """
+  stderr = """
+    -:1: damaged record: it isn't printable UTF-8 text
+    -:2: damaged record: it has too few parts
+    -:3: damaged record: it doesn't begin with D or G
+    -:4: damaged record: its start isn't a time such as 2026-06-01T06:30
+    -:5: damaged record: its step isn't a positive number of minutes
+    -:6: damaged record: reading 3 is neither a whole number nor ?
+    -:7: damaged record: run 2 isn't o, c or ? followed by a positive number of minutes
+    -:8: damaged record: it ends after the year 9999
+
+    """
+  with_tool(() => {
+    expect run_command("-", input: input) == CommandResult { exit_code: 1, stdout, stderr }
+  })
+}
+
 test "traces that overlap are merged, and a disagreement names both records" with scenarios {
   stdout = """
     Field a, 2026-06-01 00:00 to 2026-06-01 03:00

@@ -23,3 +23,38 @@ test "a length is written in days, hours and minutes" {
   expect [0m, 59m, 1h, 48h, 24h + 1m, 54h + 30m].map(length => length_text(length))
     == ["0m", "59m", "1h", "2d", "1d 1m", "2d 6h 30m"]
 }
+
+type Year = Int where 0 <= it <= 9999
+type Month = Int where 0 <= it <= 13
+type Day = Int where 0 <= it <= 32
+
+fn days_in(year: Int, month: Int) -> Int {
+  is_leap = year % 4 == 0 and (year % 100 != 0 or year % 400 == 0)
+  [31, if is_leap { 29 } else { 28 }, 31, 30, 31, 30, 31, 31, 30, 31, 30, 31][month - 1]
+}
+
+// The claims about records take parse_time at its word, so these two tests check it.
+test "a date is read if it exists, and is printed as it was written" (
+  year: Year,
+  month: Month,
+  day: Day,
+) {
+  date = "{year.zero_pad(4)}-{month.zero_pad(2)}-{day.zero_pad(2)}"
+  exists = 1 <= month <= 12 and 1 <= day <= days_in(year, month)
+  expect shown("{date}T00:00", 1) == if exists { "{date} 00:00 to {date} 00:01" } else { none }
+}
+
+test "each time of day is read as that many minutes, and is printed as it was written" {
+  for hour in 0..100 {
+    for minute in 0..100 {
+      clock = "{hour.zero_pad(2)}:{minute.zero_pad(2)}"
+      moment = parse_time("1970-01-01T{clock}")
+      if hour < 24 and minute < 60 {
+        expect moment == Moment.epoch() + 1h * hour + 1m * minute
+        expect moment.map(found => time_text(found)) == "1970-01-01 {clock}"
+      } else {
+        expect moment is none
+      }
+    }
+  }
+}

@@ -34,11 +34,69 @@ pub table explain(damage: Damage) -> Text {
   :ends_too_late  => "it ends after the year 9999"
 }
 
+// The line's last nine bytes, before any spaces, are a `*` and eight hex digits. This is their
+// value.
+spec fn checksum_of(line: [u8]) -> Int? {
+  bytes = line.trim_end()
+  if bytes.size < 9 or bytes[bytes.size - 9] != '*' { return none }
+  bytes[bytes.size - 8..].parse_digits(16)
+}
+
+spec fn body_of(line: [u8]) -> [u8] { line[..max(line.trim_end().size - 9, 0)] }
+
+spec fn is_sealed(line: [u8]) -> Bool { checksum_of(line) == Int(crc.crc32(0, body_of(line))) }
+
+spec fn is_printable(text: Str) -> Bool {
+  every char in text.chars { not char.is_unsafe_to_print() }
+}
+
+spec fn is_well_formed(words: [Str]) -> Bool {
+  if words.size < 5 { return false }
+  start = parse_time(words[2]) else return false
+  rest = words[4..]
+  if words[0] == "G" {
+    return (every word in rest { is_run(word) }) and is_in_calendar(end_of_runs(rest, start))
+  }
+
+  words[0] == "D"
+    and words[3].parse_digits(10) is some(step)
+    and step > 0
+    and (every word in rest { is_reading(word) })
+    and readings_fit(rest, start, step)
+}
+
+// The record has the field, the gate, the times and the values that the words give.
+spec fn spells_record(words: [Str], record: Record, position: Position) -> Bool {
+  if words.size < 5 { return false }
+  start = parse_time(words[2]) else return false
+  record.field == words[1] and match record.content {
+    :depths(samples) => words[0] == "D"
+      and words[3].parse_digits(10) is some(step)
+      and are_readings_of(samples, words[4..], start, step, position)
+    :gate(name, samples) =>
+      words[0] == "G" and name == words[3] and are_runs_of(samples, words[4..], start, position)
+  }
+}
+
 pub fn parse(line: [u8], position: Position) -> Record {
+  claim succeeds
+    == (is_sealed(line)
+      and body_of(line).utf8() is some(text)
+      and is_printable(text)
+      and is_well_formed(text.words().list()))
+  claim if succeeds {
+    body_of(line).utf8() is some(text) and spells_record(text.words().list(), result, position)
+  }
+
   text = checked_body(line).utf8() else fail Damage.not_text
   if text.chars.any(char => char.is_unsafe_to_print()) { fail Damage.not_text }
+  parse_words(text.words().list(), position)
+}
 
-  words = text.words().list()
+fn parse_words(words: [Str], position: Position) -> Record {
+  claim succeeds == is_well_formed(words)
+  claim if succeeds { spells_record(words, result, position) }
+
   [kind, field, start_word, step_or_gate, _, ..] = words else fail Damage.too_short
   start = parse_time(start_word) else fail Damage.bad_time
   content: Content = match kind {
@@ -55,6 +113,12 @@ pub fn parse(line: [u8], position: Position) -> Record {
 
 // Returns the bytes before the last `*`, if the eight hex digits after it are their CRC-32.
 fn checked_body(line: [u8]) -> [u8] {
+  claim succeeds == is_sealed(line)
+  claim if succeeds { result == body_of(line) }
+  claim if fails damage {
+    damage == if checksum_of(line) is none { Damage.no_checksum } else { Damage.wrong_checksum }
+  }
+
   (body, some(digits)) = line.trim_end().cut_last('*') else fail Damage.no_checksum
   if digits.size != 8 { fail Damage.no_checksum }
   checksum = digits.parse_digits(16) else fail Damage.no_checksum

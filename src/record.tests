@@ -66,6 +66,10 @@ test "a record may end in the last minute of the calendar, and no later" {
     == :ends_too_late
 }
 
+test "a record with a good checksum still has to be UTF-8" {
+  expect damage_in(concat(["D ", [0xff], " 2026-06-01T00:00 60 1 *74f76c8b"])) == :not_text
+}
+
 fn damage_in(line: [u8]) -> Damage? {
   _ = parse(line, position) catch damage { return damage }
   none
