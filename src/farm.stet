@@ -1,6 +1,6 @@
 // Gathers the records of any number of traces by field.
 import ./period { Period }
-import ./record
+import ./record { Record }
 import ./sample { Depth, GateState, Position, Sample }
 
 // A field always has at least one sample, since it comes from a record.
@@ -13,8 +13,53 @@ pub type Farm { pub readonly fields: Map<Text, Field>, pub readonly damaged_coun
 
 pub fn Farm.new() -> Farm { Farm { fields: Map(), damaged_count: 0 } }
 
+spec fn Farm.depths_of(self, field: Text) -> [Sample<Depth>] {
+  if @fields.get(field) is some(found) { found.depths } else { [] }
+}
+
+spec fn Farm.has_gate(self, field: Text, gate: Text) -> Bool {
+  @fields.get(field) is some(found) and found.gates.has(gate)
+}
+
+spec fn Farm.runs_of(self, field: Text, gate: Text) -> [Sample<GateState>] {
+  if @fields.get(field) is some(found) and found.gates.get(gate) is some(runs) { runs } else { [] }
+}
+
+// The record's samples follow those of its own field or gate, and nothing else is added or lost.
+spec fn Farm.adds(self, before: Farm, added: Record) -> Bool {
+  (every field: Text {
+    @fields.has(field) == (before.fields.has(field) or field == added.field)
+  })
+    and (every field: Text {
+      if field == added.field and added.content is :depths(samples) {
+        @depths_of(field) == before.depths_of(field) + samples
+      } else {
+        @depths_of(field) == before.depths_of(field)
+      }
+    })
+    and every field: Text, gate: Text {
+      if field == added.field and added.content is :gate(name, samples) and gate == name {
+        @has_gate(field, gate) and @runs_of(field, gate) == before.runs_of(field, gate) + samples
+      } else {
+        @has_gate(field, gate) == before.has_gate(field, gate)
+          and @runs_of(field, gate) == before.runs_of(field, gate)
+      }
+    }
+}
+
 // Fails with the damage, after counting it, if the line is neither blank nor a good record.
 pub fn Farm.add_line(edit self, line: [u8], position: Position) {
+  spec is_blank = line.trim().size == 0
+  claim succeeds == (is_blank or record.parse(line, position) succeeds)
+  claim if fails damage { record.parse(line, position) fails damage }
+  claim @damaged_count == old @damaged_count + if fails { 1 } else { 0 }
+
+  // A damaged record adds nothing, and spoils nothing that was read before it.
+  claim if fails or is_blank { identical(@fields, old @fields) }
+  claim if succeeds and not is_blank {
+    record.parse(line, position) returns parsed and @adds(old self, parsed)
+  }
+
   if line.trim().is_empty() { return }
   parsed = record.parse(line, position) catch damage {
     @damaged_count += 1
