@@ -73,9 +73,27 @@ pub fn Farm.add_line(edit self, line: [u8], position: Position) {
   }
 }
 
+spec fn is_within<T>(samples: [Sample<T>], whole: Period) -> Bool {
+  every source in samples {
+    whole.start <= source.period.start and source.period.end <= whole.end
+  }
+}
+
+spec fn has_start<T>(samples: [Sample<T>], start: Moment) -> Bool {
+  any source in samples { source.period.start == start }
+}
+
+spec fn has_end<T>(samples: [Sample<T>], end: Moment) -> Bool {
+  any source in samples { source.period.end == end }
+}
+
 // Runs from the start of the field's earliest record to the end of its latest, whether they're
 // about water or gates, and even if all of their readings are missing.
 pub fn Field.period(self) -> Period {
+  claim is_within(@depths, result) and every _, runs in @gates { is_within(runs, result) }
+  claim has_start(@depths, result.start) or any _, runs in @gates { has_start(runs, result.start) }
+  claim has_end(@depths, result.end) or any _, runs in @gates { has_end(runs, result.end) }
+
   var whole: Period? = none
   widen(edit whole, @depths)
   for _, samples in @gates { widen(edit whole, samples) }
@@ -83,5 +101,13 @@ pub fn Field.period(self) -> Period {
 }
 
 fn widen<T>(edit whole: Period?, samples: [Sample<T>]) {
+  claim (whole is none) == (old whole is none and samples.size == 0)
+  claim if whole is some(now) {
+    is_within(samples, now)
+      and (if old whole is some(was) { now.start <= was.start and was.end <= now.end })
+      and (has_start(samples, now.start) or (old whole is some(was) and was.start == now.start))
+      and (has_end(samples, now.end) or (old whole is some(was) and was.end == now.end))
+  }
+
   for next in samples { whole = (whole else next.period).spanning(next.period) }
 }

@@ -64,7 +64,7 @@ pub spec fn is_faithful<T: Equal + Copy>(stretch: Stretch<T>, samples: [Sample<T
 }
 
 pub fn build<T: Equal + Copy + Owned>(samples: [Sample<T>], whole: Period) -> List<Stretch<T>> {
-  require samples.all(each => whole.covers(each.period))
+  proved require every source in samples { whole.covers(source.period) }
 
   // Every instant is shown once, no value is made up, none is lost, and a dispute names the
   // records that disagree.
