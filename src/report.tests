@@ -1,4 +1,5 @@
 import ./helpers { sealed }
+import ./model
 import ./sample { Position }
 
 type StartHour = Int where 0 <= it <= 9
@@ -54,4 +55,22 @@ test "each hour is printed once, as the intact records describe it" (records: Li
     expect labels.size <= 1
     expect labels.first() == expected_label(records, hour)
   }
+}
+
+fn farm_of(records: [model.Logged]) -> Farm {
+  var drawn_farm = Farm.new()
+  for trace in 0..model.trace_names.size {
+    for at, line in model.trace_text(records, trace).lines() {
+      drawn_farm.add_line(line, Position { trace, line: at + 1 }) catch _ {}
+    }
+  }
+
+  drawn_farm
+}
+
+test "the whole report is the model's, for several fields, steps and gates" (
+  records: model.Records,
+) {
+  printed = text(farm_of(records), none, model.trace_names)
+  expect model.with_disputes_checked(printed, records) == model.expected_report(records)
 }

@@ -1,0 +1,233 @@
+// Draws traces, and works out their report a slot at a time from README.md and NOTES.md. It calls
+// none of the program's code.
+import ./helpers { sealed }
+
+// Everything begins and ends at a slot's edge. With this size, lengths have days, hours and
+// minutes.
+const slot_minutes = 450
+
+// There are few of each thing, so that records often meet. Both lists of names are in byte order.
+const field_names: List<Text> = ["West", "east"]
+const gate_names: List<Text> = ["10", "9"]
+pub const trace_names: List<Text> = ["one", "two"]
+
+type OneOfTwo = Int where 0 <= it <= 1
+type StartSlot = Int where 0 <= it <= 7
+type SlotCount = Int where 1 <= it <= 3
+type SmallDepth = Int where -3 <= it <= 1
+type Readings = List<SmallDepth?> where 1 <= it.size <= 5
+type Standing = open | closed
+type Runs = List<(Standing?, SlotCount)> where 1 <= it.size <= 3
+type Subject = water(step: SlotCount, Readings) | gate(OneOfTwo, Runs)
+type Flaw = cut_short | altered | bad_last_word
+
+pub data Logged {
+  trace: OneOfTwo,
+  field: OneOfTwo,
+  start: StartSlot,
+  subject: Subject,
+  flaw: Flaw?,
+  follows_blank_line: Bool,
+}
+
+pub type Records = List<Logged> where it.size <= 7
+
+fn Logged.line(self) -> Text {
+  head = "{field_names[@field]} {time_text(@start).replace(" ", "T")}"
+  body = match @subject {
+    :water(step, readings) => "D {head} {step * slot_minutes} "
+      + readings.map(reading => if reading is some(depth) { "{depth}" } else { "?" }).join(" ")
+    :gate(gate, runs) => "G {head} {gate_names[gate]} "
+      + runs
+        .map(((state, slots)) => "{(state?.name else "?")[..1]}{slots * slot_minutes}")
+        .join(" ")
+  }
+
+  match @flaw {
+    none => sealed(body)
+    some(:cut_short) => body
+    some(:altered) => sealed(body).replace("2026", "2027")
+    some(:bad_last_word) => sealed("{body} ERR")
+  }
+}
+
+pub fn trace_text(records: [Logged], trace: Int) -> Text {
+  records
+    .filter(logged => logged.trace == trace)
+    .map(logged => "{if logged.follows_blank_line { "\n" } else { "" }}{logged.line()}\n")
+    .join("")
+}
+
+// Returns a record's file and line, as in "two:3".
+fn place_of(records: [Logged], at: Int) -> Text {
+  trace = records[at].trace
+  "{trace_names[trace]}:{trace_text(records[..at + 1], trace).count("\n")}"
+}
+
+// What an intact record says of one slot, about the water if it has no gate.
+data Fact { field: Text, gate: Text?, slot: Int, value: Text?, place: Text }
+
+fn facts_in(records: [Logged]) -> List<Fact> {
+  var facts = List<Fact>()
+  for at, logged in records {
+    if logged.flaw is not none { continue }
+    var gate: Text? = none, values = List<Text?>()
+    match logged.subject {
+      :water(step, readings) => for reading in readings {
+        values.grow_by(step, reading.map(depth => "{depth}"))
+      }
+      :gate(which, runs) => {
+        gate = gate_names[which]
+        for (state, slots) in runs { values.grow_by(slots, state.map(known => "{known.name}")) }
+      }
+    }
+
+    place = place_of(records, at)
+    for offset, value in values {
+      facts.push(Fact {
+        field: field_names[logged.field],
+        gate,
+        slot: logged.start + offset,
+        value,
+        place,
+      })
+    }
+  }
+
+  facts
+}
+
+// `value` is none unless the records give just one.
+data Slot { number: Int, label: Text, value: Text? = none }
+
+fn slots_of(facts: [Fact], gate: Text?, start: Int, end: Int) -> List<Slot> {
+  List.filled_by(end - start, offset => {
+    number = start + offset
+    values =
+      facts.filter(fact => fact.gate == gate and fact.slot == number).filter_map(fact => fact.value)
+    value = values.first() else return Slot { number, label: "unknown" }
+    if values.any(other => other != value) { return Slot { number, label: "disputed" } }
+    label: Text = if gate is not none {
+      value
+    } else if value.starts_with("-") {
+      "underground"
+    } else {
+      "flooded"
+    }
+
+    Slot { number, label, value }
+  })
+}
+
+fn Slot.depth(self) -> Int? { (try @value).to_int() }
+
+fn time_text(slot: Int) -> Text {
+  minutes = slot * slot_minutes
+  "2026-06-{(1 + minutes / 1440).zero_pad(2)} {(minutes % 1440 / 60).zero_pad(2)}:{(minutes % 60).zero_pad(2)}"
+}
+
+fn minutes_text(minutes: Int) -> Text {
+  if minutes == 0 { return "0m" }
+  var parts = List<Text>()
+  if minutes >= 1440 { parts.push("{minutes / 1440}d") }
+  if minutes % 1440 >= 60 { parts.push("{minutes % 1440 / 60}h") }
+  if minutes % 60 > 0 { parts.push("{minutes % 60}m") }
+  parts.join(" ")
+}
+
+fn slots_text(count: Int) -> Text { minutes_text(count * slot_minutes) }
+
+fn row(start: Int, count: Int, rest: Str) -> Text {
+  "{time_text(start)} to {time_text(start + count)} {slots_text(count)} {rest}"
+}
+
+// A dispute has a row for each slot here. See `with_disputes_checked`.
+fn timeline_rows(slots: [Slot]) -> List<Text> {
+  slots.chunks_by(slot => slot.label).flat_map(run => {
+    label = run[0].label
+    if label == "disputed" { return run.map(slot => row(slot.number, 1, label)) }
+    depths = run.filter_map(slot => slot.depth())
+    range: Text = match (depths.min(), depths.max()) {
+      (some(low), some(high)) if low < high => " between {low} and {high} mm"
+      (some(only), _) => " {only} mm"
+      else => ""
+    }
+
+    [row(run[0].number, run.size, "{label}{range}")]
+  })
+}
+
+pub fn expected_report(records: [Logged]) -> List<Text> {
+  all_facts = facts_in(records)
+  damaged_count = records.count(logged => logged.flaw is not none)
+  var parts = List<List<Text>>()
+  for field in field_names {
+    facts = all_facts.filter(fact => fact.field == field)
+    numbers = facts.map(fact => fact.slot)
+    (some(start), some(last)) = (numbers.min(), numbers.max()) else continue
+    period = "{time_text(start)} to {time_text(last + 1)}"
+    water = slots_of(facts, none, start, last + 1)
+    var lines: List<Text> = ["Field {field}, {period}", "Water"]
+    lines += timeline_rows(water)
+    for gate in gate_names {
+      if not facts.any(fact => fact.gate == gate) { continue }
+      lines.push("Gate {gate}")
+      lines += timeline_rows(slots_of(facts, gate, start, last + 1))
+    }
+
+    parts.push(lines)
+  }
+
+  if parts.is_empty() { parts.push(["There are no readable records."]) }
+  if damaged_count > 0 {
+    noun = if damaged_count == 1 { "record" } else { "records" }
+    parts.push([
+      "Left out: {damaged_count} damaged {noun}, which may be about fields or times not shown here.",
+    ])
+  }
+
+  parts.join([""])
+}
+
+fn slot_at(date: Str, clock: Str) -> Int {
+  for slot in 0..30 {
+    if time_text(slot) == "{date} {clock}" { return slot }
+  }
+
+  panic("no record begins or ends at {date} {clock}")
+}
+
+// Returns the report's lines with single spaces. A dispute may name any two records that disagree,
+// so this checks the two that it names, and puts a row for each slot in its place.
+pub fn with_disputes_checked(printed: Str, records: [Logged]) -> List<Text> {
+  facts = facts_in(records)
+  var lines = List<Text>(), field = "", gate: Text? = none
+  for spaced in printed.lines() {
+    words = spaced.words().list()
+    line = words.join(" ")
+    if words is ["Field", name, ..] { field = name.trim_suffix(",") }
+    if words is ["Water"] { gate = none }
+    if words is ["Gate", name] { gate = name }
+    (_, some(sides)) = line.cut_text(" disputed ") else {
+      lines.push(line)
+      continue
+    }
+
+    start = slot_at(words[0], words[1])
+    end = slot_at(words[3], words[4])
+    expect start < end and line == row(start, end - start, "disputed {sides}")
+
+    (first, some(second)) = sides.cut_text(", but ") else panic("a dispute has two sides")
+    expect first.cut_text(" says ").1 != second.cut_text(" says ").1
+    unit = if gate is none { " mm" } else { "" }
+    for slot in start..end {
+      said = facts
+        .filter(fact => fact.field == field and fact.gate == gate and fact.slot == slot)
+        .filter_map(fact => fact.value.map(value => "{fact.place} says {value}{unit}"))
+      expect said.has(first) and said.has(second)
+      lines.push(row(slot, 1, "disputed"))
+    }
+  }
+
+  lines
+}
