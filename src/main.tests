@@ -1,6 +1,7 @@
 // These tests run the real main on a simulated machine.
 import server/scenarios { CommandResult, run_command, write_file }
 import ./helpers { sealed }
+import ./model
 
 fn with_tool(scene: fn()) { scenarios.run(main, autostart: false, scene) }
 
@@ -210,5 +211,21 @@ test "the sample traces show each answer, and three kinds of damage" with scenar
     expect outcome.stdout.lines().filter_map(line => line.cut_text("? ").1)
       == ["NO, the longest measured spell was 12h", "YES", "OPEN", "OPEN"]
     expect outcome.stderr.lines().map(line => line.cut(' ').0) == ["bad:3:", "bad:5:", "bad:7:"]
+  })
+}
+
+test "the command prints the model's report, and where each damaged record is" (
+  records: model.Records,
+  question: model.Question,
+) with scenarios {
+  with_tool(() => {
+    for trace, name in model.trace_names { write_file(name, model.trace_text(records, trace)) }
+    outcome = run_command("one two --limit {question.depth} --max-dry {question.minutes()}m")
+    expect model.with_disputes_checked(outcome.stdout, records)
+      == model.expected_report(records, question)
+
+    places = model.damaged_places(records)
+    expect outcome.stderr.lines().map(line => copy line.cut_text(": damaged record: ").0) == places
+    expect outcome.exit_code == if places.is_empty() { 0 } else { 1 }
   })
 }

@@ -64,6 +64,18 @@ fn place_of(records: [Logged], at: Int) -> Text {
   "{trace_names[trace]}:{trace_text(records[..at + 1], trace).count("\n")}"
 }
 
+// In the order in which they're read.
+pub fn damaged_places(records: [Logged]) -> List<Text> {
+  var places = List<Text>()
+  for trace in 0..trace_names.size {
+    for at, logged in records {
+      if logged.trace == trace and logged.flaw is not none { places.push(place_of(records, at)) }
+    }
+  }
+
+  places
+}
+
 // What an intact record says of one slot, about the water if it has no gate.
 data Fact { field: Text, gate: Text?, slot: Int, value: Text?, place: Text }
 
@@ -157,7 +169,56 @@ fn timeline_rows(slots: [Slot]) -> List<Text> {
   })
 }
 
-pub fn expected_report(records: [Logged]) -> List<Text> {
+type LimitDepth = Int where -2 <= it <= 1
+type LimitSlots = Int where 0 <= it <= 4
+
+// The time allowed is a whole number of slots, or a minute less.
+pub data Question { depth: LimitDepth, slots: LimitSlots, is_minute_short: Bool }
+
+pub fn Question.minutes(self) -> Int { max(@slots * slot_minutes - Int(@is_minute_short), 0) }
+
+fn Question.is_too_long(self, run: [Slot]) -> Bool { run.size * slot_minutes > @minutes() }
+fn Question.is_dry(self, slot: Slot) -> Bool { slot.depth() is some(depth) and depth < @depth }
+fn Question.is_wet(self, slot: Slot) -> Bool { slot.depth() is some(depth) and depth >= @depth }
+
+fn doubt_rows(water: [Slot], question: Question) -> List<Text> {
+  water.split_where(slot => question.is_wet(slot)).filter_map(run => {
+    if run.is_empty() { return none }
+    dry_count = run.count(slot => question.is_dry(slot))
+    is_first = run.first() == water.first()
+    is_last = run.last() == water.last()
+    if not (question.is_too_long(run) or (dry_count > 0 and (is_first or is_last))) { return none }
+
+    var reasons: List<Text> = ["{slots_text(dry_count)} measured dry"]
+    if dry_count < run.size { reasons.push("{slots_text(run.size - dry_count)} in gaps") }
+    if is_first { reasons.push("no records before it") }
+    if is_last { reasons.push("no records after it") }
+    row(run[0].number, run.size, "can't tell {reasons.join(", ")}")
+  })
+}
+
+// `warning` is what follows a NO.
+fn answer_lines(water: [Slot], question: Question, warning: [Text]) -> List<Text> {
+  side = ["below", "at", "above"][question.depth.sign() + 1]
+  asked = "Drier than {question.depth} mm ({side} the surface) for over {minutes_text(question.minutes())}?"
+  spells = water.split_where(slot => not question.is_dry(slot))
+  too_dry = spells
+    .filter(spell => question.is_too_long(spell))
+    .map(spell => row(spell[0].number, spell.size, "too dry all measured"))
+  if not too_dry.is_empty() { return ["{asked} YES"] + too_dry }
+
+  doubts = doubt_rows(water, question)
+  if not doubts.is_empty() { return ["{asked} OPEN"] + doubts }
+
+  longest = spells.map(spell => spell.size).max() else 0
+  if longest == 0 {
+    return ["{asked} NO, it was never measured that dry"] + warning
+  }
+
+  ["{asked} NO, the longest measured spell was {slots_text(longest)}"] + warning
+}
+
+pub fn expected_report(records: [Logged], question: Question?) -> List<Text> {
   all_facts = facts_in(records)
   damaged_count = records.count(logged => logged.flaw is not none)
   var parts = List<List<Text>>()
@@ -173,6 +234,15 @@ pub fn expected_report(records: [Logged]) -> List<Text> {
       if not facts.any(fact => fact.gate == gate) { continue }
       lines.push("Gate {gate}")
       lines += timeline_rows(slots_of(facts, gate, start, last + 1))
+    }
+
+    if question is some(asked) {
+      var warning = List<Text>()
+      if damaged_count > 0 {
+        warning.push("That covers only {period}. A damaged record may hide a spell outside it.")
+      }
+
+      lines += answer_lines(water, asked, warning)
     }
 
     parts.push(lines)

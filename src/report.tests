@@ -70,7 +70,9 @@ fn farm_of(records: [model.Logged]) -> Farm {
 
 test "the whole report is the model's, for several fields, steps and gates" (
   records: model.Records,
+  question: model.Question?,
 ) {
-  printed = text(farm_of(records), none, model.trace_names)
-  expect model.with_disputes_checked(printed, records) == model.expected_report(records)
+  limit = question.map(asked => Limit { depth: asked.depth, max_dry: 1m * asked.minutes() })
+  printed = text(farm_of(records), limit, model.trace_names)
+  expect model.with_disputes_checked(printed, records) == model.expected_report(records, question)
 }
