@@ -126,6 +126,23 @@ test "traces that overlap are merged, and a disagreement names both records" wit
   })
 }
 
+test "a dispute gets a new row when other records take it over" with scenarios {
+  input = trace_of([
+    "G a 2026-06-01T00:00 inlet c120",
+    "G a 2026-06-01T00:00 inlet o60",
+    "G a 2026-06-01T01:00 inlet o60",
+  ])
+  ending = """
+      Gate inlet
+        2026-06-01 00:00 to 2026-06-01 01:00          1h  disputed     -:1 says closed, but -:2 says open
+        2026-06-01 01:00 to 2026-06-01 02:00          1h  disputed     -:1 says closed, but -:3 says open
+
+    """
+  with_tool(() => {
+    expect run_command("-", input: input).stdout.ends_with(ending)
+  })
+}
+
 test "an empty trace says so, and one that can't be read stops the report" with scenarios {
   with_tool(() => {
     expect run_command("-") == CommandResult { stdout: "There are no readable records.\n" }

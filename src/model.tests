@@ -32,6 +32,20 @@ pub data Logged {
 
 pub type Records = List<Logged> where it.size <= 7
 
+// Makes the records intact, and about one field and one gate. As drawn, they seldom pile up three
+// deep, or give a field enough readings for a NO.
+pub fn crowded(records: [Logged]) -> List<Logged> {
+  records.map(logged => {
+    subject: Subject = if logged.subject is :gate(_, runs) {
+      :gate(0, runs)
+    } else {
+      logged.subject
+    }
+
+    Logged { ..logged, field: 0, subject, flaw: none }
+  })
+}
+
 fn Logged.line(self) -> Text {
   head = "{field_names[@field]} {time_text(@start).replace(" ", "T")}"
   body = match @subject {

@@ -69,9 +69,10 @@ fn farm_of(records: [model.Logged]) -> Farm {
 }
 
 test "the whole report is the model's, for several fields, steps and gates" (
-  records: model.Records,
+  drawn: model.Records,
   question: model.Question?,
 ) {
+  records = if each(false, true) { model.crowded(drawn) } else { drawn }
   limit = question.map(asked => Limit { depth: asked.depth, max_dry: 1m * asked.minutes() })
   printed = text(farm_of(records), limit, model.trace_names)
   expect model.with_disputes_checked(printed, records) == model.expected_report(records, question)
