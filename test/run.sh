@@ -25,5 +25,11 @@ expect_text out 'underground  -35 mm'
 expect_exit 2 "$PROGRAM" missing
 expect_text err 'no such file or folder'
 
+# Only some systems have this file, on which every write fails.
+if [ -c /dev/full ]; then
+  expect_exit 3 sh -c '"$PROGRAM" in > /dev/full'
+  expect_text err 'the output is incomplete'
+fi
+
 expect_exit 0 "$PROGRAM" --help
 expect_text out usage
