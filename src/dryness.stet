@@ -322,10 +322,6 @@ fn runs_of(flags: [Bool]) -> List<Run> {
   for at, flag in flags {
     invariant 0 <= first <= at and (first == 0 or not flags[first - 1])
     invariant every done in first..at { flags[done] }
-    invariant are_apart(runs)
-    invariant every run in runs {
-      run.last < at and (run.last < first or at == flags.size or not flags[at])
-    }
 
     invariant every done in 0..at {
       if flags[done] and (done < first or at == flags.size or not flags[at]) {

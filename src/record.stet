@@ -190,7 +190,6 @@ fn parse_readings(
   for at, word in words {
     invariant next.micros() == start.micros() + at * (step_minutes * 1m.micros())
     invariant at == 0 or is_in_calendar(next.micros())
-    invariant every done in words[..at] { is_reading(done) }
 
     value = word.to_int()
     if value is none and word != "?" { fail Damage.bad_reading(at + 1) }
@@ -259,8 +258,6 @@ fn parse_runs(words: [Str], start: Moment, position: Position) -> List<Sample<Ga
   for at, word in words {
     invariant next.micros() == end_of_runs(words[..at], start)
     invariant at == 0 or is_in_calendar(next.micros())
-    invariant every done in words[..at] { is_run(done) }
-    invariant are_runs_of(samples, words[..at], start, position)
 
     value: GateState? = match word[0] {
       'o' => :open

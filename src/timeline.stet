@@ -85,6 +85,7 @@ fn sweep<T: Equal + Copy + Owned>(samples: [Sample<T>], whole: Period) -> List<S
 
   var stretches = List<Stretch<T>>(), front = Front<T> {}, now = whole.start
   for at, next in samples {
+    // The stretches so far reach `now`, and the front says what follows.
     invariant now < whole.end and fills(stretches, whole.start, now)
     invariant front.sums_up(samples[..at]) and has_begun(samples, at, now, now)
     invariant every stretch in stretches { is_faithful(stretch, samples) }

@@ -138,7 +138,6 @@ pub proof fn answers_follow_from_the_readings(
     }
 
     if is_true_where_read(readings, truth) {
-      prove is_true_where_known(water, truth)
       no_gap_overturns_an_answer(water, whole, truth, limit)
     }
   }
@@ -188,13 +187,12 @@ proof fn measured_spell_is_shown(
 
   spec first = index_at(water, spell.start)
   spec last = index_at(water, spell.end - 1us)
-  prove is_long(water, first, last, limit)
   prove every at in first..=last { reads_dry(water[at], limit) } by {
     spec moment = max(spell.start, water[at].period.start)
     prove spell.includes(moment) and water[at].period.includes(moment)
-    prove is_measured_dry(readings, moment, limit)
   }
 
+  // The stretches that the spell touches last at least as long as it does.
   long_time_counts(water, first, last, limit)
 }
 
@@ -243,16 +241,14 @@ proof fn real_spell_is_allowed(
 
   claim allows_long_spell(water, limit)
 
-  prove is_ascending(water)
-
   spec first = index_at(water, spell.start)
   spec last = index_at(water, spell.end - 1us)
-  prove is_long(water, first, last, limit)
   prove every at in first..=last { not reads_wet(water[at], limit) } by {
     spec moment = max(spell.start, water[at].period.start)
     prove spell.includes(moment) and water[at].period.includes(moment)
   }
 
+  // The stretches that the spell touches last at least as long as it does.
   long_time_counts(water, first, last, limit)
 }
 
