@@ -60,10 +60,19 @@ To make a record by hand:
 ## What's proved, and what's only tested
 
 Proved, for every input:
-- When a record's readings are accepted, each `?` is missing, and each number is kept as that depth, in its own step of time.
-- Given a field's readings or a gate's runs, the timeline covers each instant of the period once. It has a value only where one of them gives that value and none gives another, is unknown only where none gives a value, and is disputed only where two disagree.
-- Given that timeline, the answer is YES exactly when measured time alone shows a spell that's too long. It's NO exactly when no gap could hide one and no measured spell may reach past the records. Whatever the gaps really held, a YES or a NO is true of the period.
+- **A line is accepted exactly when** its checksum matches, it's printable text, its parts follow the format, and it ends within the year 9999. Each `?` is then missing, and each number is kept as that depth, in its own step of time. Each gate run has its own state and length, and begins where the one before it ends. Turning START into a time is only tested.
+- **An accepted record is added to its own field's water, or to its own gate,** and to no other. A damaged one is counted, adds nothing, and changes nothing that was read before it.
+- **A field's period** runs from the start of its earliest record to the end of its latest.
+- **Given a field's readings or a gate's runs, the timeline covers each instant of the period once.** It has a value only where one of them gives that value and none gives another, and is unknown only where none gives a value. It's disputed only where two disagree, and then it holds the file, line and value of two that do. Counting the lines is only tested.
+- **Given a field's readings, the answer is YES exactly when** they show a spell that's too long, with no gap or dispute in it. It's NO exactly when no gap could hide one and no measured spell may reach past the records.
+- **No gap overturns a YES or a NO.** Suppose that the depths on the timeline are right, and that the water did anything at all in the gaps, changing at any instant. Then it was too dry throughout each spell under a YES, and under a NO it was never too dry for too long within the period.
+- **The figures that come with an answer are exact.** A YES has each measured spell that's too long, whole, once and in order. An OPEN has each time that's in doubt, once and in order, with its measured dry time, its time in gaps, and whether it reaches an end of the records. A NO has the longest measured spell, or none if the timeline has no depth that dry.
 
-Only tested: splitting a line into its parts, reading times and gate runs, finding damage and reporting its position, gathering records by field, the options, and all that's printed, including the spells and times that are listed with an answer. The water timeline's printed states are also compared with a simple model on generated traces.
+The proofs stop at the timelines and the answer, before they're printed. They don't show that a checksum catches all damage, which no checksum can.
 
-Checked at run time: that a field's period covers all of its records, and any index or arithmetic that isn't proved safe.
+Only tested:
+- Reading the options and the files, counting lines, reading START, the reason that's given for damage, and the exit codes.
+- That a record is damaged if it's cut short, loses a byte or has one changed. Each such change is tried on one record.
+- All that's printed, and that each timeline and answer is printed under its own field and gate. On generated traces with several files, fields, steps and gates, the whole report is compared with a simple model (src/model.tests). That covers the depths, the records that a dispute names, the answer and its figures, and where each damaged record is.
+
+Checked at run time: any index or arithmetic that isn't proved safe, and that a field has at least one reading or run.
