@@ -180,6 +180,22 @@ test "the answer about the limit comes with its reasons" with scenarios {
   })
 }
 
+test "a gap at either end of the records leaves the answer open" with scenarios {
+  with_tool(() => {
+    expect answer_for("? 0 ?") == """
+      OPEN
+          2026-06-01 00:00 to 2026-06-01 01:00          1h  can't tell   0m measured dry, 1h in gaps, no records before it
+          2026-06-01 02:00 to 2026-06-01 03:00          1h  can't tell   0m measured dry, 1h in gaps, no records after it
+
+      """
+    expect answer_for("? ?") == """
+      OPEN
+          2026-06-01 00:00 to 2026-06-01 02:00          2h  can't tell   0m measured dry, 2h in gaps, no records before it, no records after it
+
+      """
+  })
+}
+
 test "a NO warns that a damaged record may lie outside the field's period" with scenarios {
   input = trace_of(["D a 2026-06-01T00:00 60 5"]) + "D a 2026-06-01T01:00 60 -200 -200 -2"
   ending = """
