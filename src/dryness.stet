@@ -61,6 +61,10 @@ spec fn allows_long_spell(water: [Stretch<Depth>], limit: Limit) -> Bool {
   }
 }
 
+spec fn may_be_dry_at_edge(water: [Stretch<Depth>], limit: Limit) -> Bool {
+  water.size > 0 and not (reads_wet(water[0], limit) and reads_wet(water[water.size - 1], limit))
+}
+
 spec fn has_spell_at_edge(water: [Stretch<Depth>], limit: Limit) -> Bool {
   any at, stretch in water {
     reads_dry(stretch, limit)

@@ -13,6 +13,10 @@ pub fn Period.length(self) -> Duration {
 
 pub spec fn Period.includes(self, moment: Moment) -> Bool { @start <= moment < @end }
 
+pub spec fn Period.overlaps(self, other: Period) -> Bool {
+  @start < other.end and other.start < @end
+}
+
 pub fn Period.covers(self, other: Period) -> Bool { @start <= other.start and other.end <= @end }
 
 // Returns the part of the period that's before `cutoff`.

@@ -22,7 +22,8 @@ spec fn is_true_where_known(water: [Stretch<Depth>], truth: Truth) -> Bool {
   }
 }
 
-// Whatever the gaps really held, each spell under a YES happened, and a NO missed none.
+// Whatever the water did in the gaps and outside the period, each spell under a YES happened, and
+// a NO missed none that reaches into the period.
 pub proof fn no_gap_overturns_an_answer(
   water: [Stretch<Depth>],
   whole: Period,
@@ -39,7 +40,7 @@ pub proof fn no_gap_overturns_an_answer(
 
   claim if judge(water, limit) is :within_limit(_) {
     every spell: Period {
-      if whole.covers(spell) and was_dry(spell, truth, limit) { spell.length() <= limit.max_dry }
+      if whole.overlaps(spell) and was_dry(spell, truth, limit) { spell.length() <= limit.max_dry }
     }
   }
 
@@ -52,8 +53,8 @@ pub proof fn no_gap_overturns_an_answer(
   }
 
   prove every spell: Period {
-    if whole.covers(spell) and was_dry(spell, truth, limit) and spell.length() > limit.max_dry {
-      allows_long_spell(water, limit)
+    if whole.overlaps(spell) and was_dry(spell, truth, limit) and spell.length() > limit.max_dry {
+      allows_long_spell(water, limit) or may_be_dry_at_edge(water, limit)
     }
   } by {
     real_spell_is_allowed(water, whole, spell, truth, limit)
@@ -108,7 +109,9 @@ pub proof fn answers_follow_from_the_readings(
   claim if timeline.build(readings, whole) returns water and judge(water, limit) returns verdict {
     if verdict is :within_limit(_) and is_true_where_read(readings, truth) {
       every spell: Period {
-        if whole.covers(spell) and was_dry(spell, truth, limit) { spell.length() <= limit.max_dry }
+        if whole.overlaps(spell) and was_dry(spell, truth, limit) {
+          spell.length() <= limit.max_dry
+        }
       }
     }
   }
@@ -237,9 +240,19 @@ proof fn real_spell_is_allowed(
   limit: Limit,
 ) {
   require timeline.fills(water, whole.start, whole.end), is_true_where_known(water, truth)
-  require whole.covers(spell), was_dry(spell, truth, limit), spell.length() > limit.max_dry
+  require whole.overlaps(spell), was_dry(spell, truth, limit), spell.length() > limit.max_dry
 
-  claim allows_long_spell(water, limit)
+  claim allows_long_spell(water, limit) or may_be_dry_at_edge(water, limit)
+
+  if spell.start < whole.start {
+    prove water[0].period.includes(whole.start) and spell.includes(whole.start)
+    return
+  }
+
+  if whole.end < spell.end {
+    prove water[water.size - 1].period.includes(whole.end - 1us) and spell.includes(whole.end - 1us)
+    return
+  }
 
   spec first = index_at(water, spell.start)
   spec last = index_at(water, spell.end - 1us)
