@@ -29,8 +29,8 @@ Name any number of traces, or `-` for standard input. `--limit -150 --max-dry 2d
 | Answer | Meaning |
 |-|-|
 | YES | Readings show a dry spell that's too long, with no gap in it. |
-| OPEN | They don't, but a gap could hide one, or a measured spell may reach past the field's first or last record. |
-| NO | There was no such spell in the period shown, whatever the water did in the gaps. |
+| OPEN | They don't, but a gap could hide one, or the field's records begin or end with dry water or with a gap, so that a spell may reach past them. |
+| NO | No such spell reached into the period shown, whatever the water did in the gaps or outside it. |
 
 A damaged record is reported on standard error by file and line, and is left out whole. The rest is still printed.
 
@@ -64,8 +64,8 @@ Proved, for every input:
 - **An accepted record is added to its own field's water, or to its own gate,** and to no other. A damaged one is counted, adds nothing, and changes nothing that was read before it.
 - **A field's period** runs from the start of its earliest record to the end of its latest.
 - **Given a field's readings or a gate's runs, the timeline covers each instant of the period once.** It has a value only where one of them gives that value and none gives another, and is unknown only where none gives a value. It's disputed only where two disagree, and then it holds the file, line and value of two that do. Counting the lines is only tested.
-- **Given a field's readings, the answer is YES exactly when** they show a spell that's too long, with no gap or dispute in it. It's NO exactly when no gap could hide one and no measured spell may reach past the records.
-- **No gap overturns a YES or a NO.** Suppose that the depths on the timeline are right, and that the water did anything at all in the gaps, changing at any instant. Then it was too dry throughout each spell under a YES, and under a NO it was never too dry for too long within the period.
+- **Given a field's readings, the answer is YES exactly when** they show a spell that's too long, with no gap or dispute in it. It's NO exactly when no gap could hide one, and the period begins and ends with water that's measured at or above the limit.
+- **No gap overturns a YES or a NO.** Suppose that the depths on the timeline are right, and that the water did anything at all in the gaps and outside the period, changing at any instant. Then it was too dry throughout each spell under a YES, and under a NO no spell that was too long reached into the period.
 - **The figures that come with an answer are exact.** A YES has each measured spell that's too long, whole, once and in order. An OPEN has each time that's in doubt, once and in order, with its measured dry time, its time in gaps, and whether it reaches an end of the records. A NO has the longest measured spell, or none if the timeline has no depth that dry.
 
 The proofs stop at the timelines and the answer, before they're printed. They don't show that a checksum catches all damage, which no checksum can.

@@ -65,13 +65,6 @@ spec fn may_be_dry_at_edge(water: [Stretch<Depth>], limit: Limit) -> Bool {
   water.size > 0 and not (reads_wet(water[0], limit) and reads_wet(water[water.size - 1], limit))
 }
 
-spec fn has_spell_at_edge(water: [Stretch<Depth>], limit: Limit) -> Bool {
-  any at, stretch in water {
-    reads_dry(stretch, limit)
-      and (never_wet(water, 0, at, limit) or never_wet(water, at, water.size - 1, limit))
-  }
-}
-
 spec fn is_span(period: Period, water: [Stretch<Depth>], first: Int, last: Int) -> Bool {
   0 <= first <= last < water.size
     and period.start == water[first].period.start
@@ -129,15 +122,13 @@ spec fn is_longest_spell(longest: Duration?, water: [Stretch<Depth>], limit: Lim
 }
 
 // No reading in these stretches is wet, the ones on either side are, and either they last too long
-// or they hold a dry reading and reach an end of the records.
+// or they reach an end of the records.
 spec fn is_doubtful(water: [Stretch<Depth>], first: Int, last: Int, limit: Limit) -> Bool {
   0 <= first <= last < water.size
     and never_wet(water, first, last, limit)
     and (first == 0 or reads_wet(water[first - 1], limit))
     and (last == water.size - 1 or reads_wet(water[last + 1], limit))
-    and (is_long(water, first, last, limit)
-      or ((first == 0 or last == water.size - 1)
-        and any at in first..=last { reads_dry(water[at], limit) }))
+    and (is_long(water, first, last, limit) or first == 0 or last == water.size - 1)
 }
 
 spec fn micros_in(stretch: Stretch<Depth>) -> Int {
@@ -186,7 +177,7 @@ pub fn judge(water: [Stretch<Depth>], limit: Limit) -> Verdict {
 
   claim (result is :too_long(_)) == shows_long_spell(water, limit)
   claim (result is :within_limit(_))
-    == not (allows_long_spell(water, limit) or has_spell_at_edge(water, limit))
+    == not (allows_long_spell(water, limit) or may_be_dry_at_edge(water, limit))
 
   claim if result is :too_long(spells) { lists_spells(spells, water, limit, limit.max_dry) }
   claim if result is :open(doubts) { lists_doubts(doubts, water, limit) }
@@ -226,7 +217,7 @@ fn measured_spells(water: [Stretch<Depth>], limit: Limit) -> List<Period> {
 fn doubtful_runs(water: [Stretch<Depth>], limit: Limit) -> List<Run> {
   proved require is_ascending(water)
 
-  claim (result.size > 0) == (allows_long_spell(water, limit) or has_spell_at_edge(water, limit))
+  claim (result.size > 0) == (allows_long_spell(water, limit) or may_be_dry_at_edge(water, limit))
   claim are_apart(result)
   claim every run in result { is_doubtful(water, run.first, run.last, limit) }
   claim every first: Int, last: Int {
@@ -254,11 +245,10 @@ fn may_be_dry(stretch: Stretch<Depth>, limit: Limit) -> Bool {
   stretch.state is :unknown | :disputed(_, _) or is_dry(stretch, limit)
 }
 
-// A dry spell that may reach past either end of the records could be of any length.
+// A spell that may reach past either end of the records could be of any length, whether it was
+// measured there or lies in a gap.
 fn leaves_doubt(run: Run, water: [Stretch<Depth>], limit: Limit) -> Bool {
-  if run.period(water).length() > limit.max_dry { return true }
-  is_at_edge = run.first == 0 or run.last == water.size - 1
-  is_at_edge and water[run.first..run.last + 1].any(stretch => is_dry(stretch, limit))
+  run.first == 0 or run.last == water.size - 1 or run.period(water).length() > limit.max_dry
 }
 
 fn doubt_about(run: Run, water: [Stretch<Depth>], limit: Limit) -> Doubt {

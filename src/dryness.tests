@@ -65,7 +65,7 @@ test "a gap leaves the answer open only if it could hide a spell that's too long
 test "a spell that may reach past the records is open" {
   expect verdict_on("d~") == :open([doubt(0, 1, 1h, earlier: true)])
   expect verdict_on("~d?") == :open([doubt(1, 3, 1h, later: true)])
-  expect verdict_on("?~?") == :within_limit(none)
+  expect verdict_on("?~?") == :open([doubt(0, 1, 0s, earlier: true), doubt(2, 3, 0s, later: true)])
 }
 
 // Returns every picture that the gaps could be hiding.
@@ -74,13 +74,17 @@ fn fillings(picture: Str) -> List<Text> {
   fillings(after).flat_map(rest => ["{before}d{rest}", "{before}~{rest}"])
 }
 
-test "the answer is open just when it depends on what the gaps hold" {
+test "the answer is open just when it depends on what the gaps and the time outside hold" {
+  edge = each("~", "")
   for number in 0..3.pow(7) {
-    var picture = "~"
+    var picture = copy edge
     for place in 0..7 { picture.push("d~?"[number / 3.pow(place) % 3]) }
-    picture += "~"
+    picture += edge
 
-    answers = fillings(picture).map(filled => filled.contains("dddd"))
+    // Three more hours are too few for a spell of their own, but enough to finish any other.
+    answers = fillings(picture)
+      .flat_map(filled => ["ddd{filled}ddd", filled])
+      .map(whole => whole.contains("dddd"))
     verdict = verdict_on(picture)
     expect (verdict is :too_long(_)) == not answers.has(false)
     expect (verdict is :within_limit(_)) == not answers.has(true)

@@ -201,7 +201,7 @@ fn doubt_rows(water: [Slot], question: Question) -> List<Text> {
     dry_count = run.count(slot => question.is_dry(slot))
     is_first = run.first() == water.first()
     is_last = run.last() == water.last()
-    if not (question.is_too_long(run) or (dry_count > 0 and (is_first or is_last))) { return none }
+    if not (question.is_too_long(run) or is_first or is_last) { return none }
 
     var reasons: List<Text> = ["{slots_text(dry_count)} measured dry"]
     if dry_count < run.size { reasons.push("{slots_text(run.size - dry_count)} in gaps") }
