@@ -152,9 +152,9 @@ test "an empty trace says so, and one that can't be read stops the report" with 
   })
 }
 
-// Returns what follows the question, for hourly readings.
-fn answer_for(readings: Str) -> Text {
-  input = trace_of(["D a 2026-06-01T00:00 60 {readings}"])
+// Returns what follows the question, for hourly readings and any from a second logger.
+fn answer_for(readings: Str, second: Str = "?") -> Text {
+  input = trace_of(["D a 2026-06-01T00:00 60 {readings}", "D a 2026-06-01T00:00 60 {second}"])
   outcome = run_command("- --limit -150 --max-dry 2h", input: input)
   expect outcome.exit_code == 0
   question = "  Drier than -150 mm (below the surface) for over 2h? "
@@ -191,6 +191,23 @@ test "a gap at either end of the records leaves the answer open" with scenarios 
     expect answer_for("? ?") == """
       OPEN
           2026-06-01 00:00 to 2026-06-01 02:00          2h  can't tell   0m measured dry, 2h in gaps, no records before it, no records after it
+
+      """
+  })
+}
+
+test "readings that differ still count if they're on the same side of the limit" with scenarios {
+  with_tool(() => {
+    expect answer_for("0 -200 -200 -200 0", second: "0 -201 -201 -201 0") == """
+      YES
+          2026-06-01 01:00 to 2026-06-01 04:00          3h  too dry      all measured
+
+      """
+    expect answer_for("0 -200 0", second: "0 -201 0") == "NO, the longest measured spell was 1h\n"
+    expect answer_for("9 9 9", second: "-150 8 8") == "NO, it was never measured that dry\n"
+    expect answer_for("0 -151 -151 -151 0", second: "0 -160 -150 -160 0") == """
+      OPEN
+          2026-06-01 01:00 to 2026-06-01 04:00          3h  can't tell   2h measured dry, 1h in gaps
 
       """
   })
