@@ -61,15 +61,21 @@ pub proof fn no_gap_overturns_an_answer(
   }
 }
 
-// A reading gives a dry depth for the moment, and no other gives a different one.
-spec fn is_measured_dry(readings: [Sample<Depth>], moment: Moment, limit: Limit) -> Bool {
+spec fn has_dry_reading(readings: [Sample<Depth>], moment: Moment, limit: Limit) -> Bool {
   any reading in readings {
-    reading.period.includes(moment)
-      and (reading.value is some(depth) and depth < limit.depth)
-      and every other in readings {
-        if other.period.includes(moment) { other.value is none or other.value == reading.value }
-      }
+    reading.period.includes(moment) and reading.value is some(depth) and depth < limit.depth
   }
+}
+
+spec fn has_wet_reading(readings: [Sample<Depth>], moment: Moment, limit: Limit) -> Bool {
+  any reading in readings {
+    reading.period.includes(moment) and reading.value is some(depth) and depth >= limit.depth
+  }
+}
+
+// The water was dry at the moment, whichever of its readings is right.
+spec fn is_measured_dry(readings: [Sample<Depth>], moment: Moment, limit: Limit) -> Bool {
+  has_dry_reading(readings, moment, limit) and not has_wet_reading(readings, moment, limit)
 }
 
 spec fn is_measured_spell(readings: [Sample<Depth>], spell: Period, limit: Limit) -> Bool {
