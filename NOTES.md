@@ -4,7 +4,7 @@
 - **Is "too long" one unbroken spell, or a season's total?** It's taken as one spell. So 30 dry hours, a gap and 30 more leave a limit of 48 hours open, since the field may have been watered in the gap.
 - **How much time does a reading measure?** It's taken as the step that its record declares, starting at the reading's own time, and never more.
 - **What if a field is dry, or isn't measured, where its records begin or end?** A spell there could be of any length, so the answer is open, unless a measured spell is already too long. That includes a gate record that runs a few minutes past the last depth. The alternative is to ask only about time inside the period, which would give NO for a short spell or gap at either end.
-- **Which record is right when two disagree?** Neither is preferred. That time is shown as disputed, both records are reported, and it counts as a gap.
+- **Which record is right when two disagree?** Neither is preferred. That time is shown as disputed, and both records are reported. It counts as a gap only if one depth is below the limit and another isn't, since otherwise the answer is the same whichever is right.
 
 ## Rules that must always hold
 1. A missing reading never turns into a depth.

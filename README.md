@@ -50,7 +50,7 @@ A trace is UTF-8 text with one record on each line, whose parts are separated by
 - START is by the logger's own clock, to the minute and with no time zone. That clock mustn't change for daylight saving.
 - Each record ends with `*` and eight hex digits: the CRC-32, as in zlib, of all the bytes before the `*`. That's what catches a lost minus sign.
 
-Each record says what time it covers, so losing one leaves a gap and shifts nothing. Records may come in any order, and may overlap. Where two give different values, the timeline says `disputed` and names both, and that time counts as a gap.
+Each record says what time it covers, so losing one leaves a gap and shifts nothing. Records may come in any order, and may overlap. Where two give different values, the timeline says `disputed` and names both. For the answer, that time is still measured if all of its depths are on the same side of the limit, and is a gap if they aren't.
 
 To make a record by hand:
 
@@ -64,9 +64,9 @@ Proved, for every input:
 - **An accepted record is added to its own field's water, or to its own gate,** and to no other. A damaged one is counted, adds nothing, and changes nothing that was read before it.
 - **A field's period** runs from the start of its earliest record to the end of its latest.
 - **Given a field's readings or a gate's runs, the timeline covers each instant of the period once.** It has a value only where one of them gives that value and none gives another, and is unknown only where none gives a value. It's disputed only where two disagree, and then it holds the file, line and value of two that do. Counting the lines is only tested.
-- **Given a field's readings, the answer is YES exactly when** they show a spell that's too long, with no gap or dispute in it. It's NO exactly when no gap could hide one, and the period begins and ends with water that's measured at or above the limit.
-- **No gap overturns a YES or a NO.** Suppose that the depths on the timeline are right, and that the water did anything at all in the gaps and outside the period, changing at any instant. Then it was too dry throughout each spell under a YES, and under a NO no spell that was too long reached into the period.
-- **The figures that come with an answer are exact.** A YES has each measured spell that's too long, whole, once and in order. An OPEN has each time that's in doubt, once and in order, with its measured dry time, its time in gaps, and whether it reaches an end of the records. A NO has the longest measured spell, or none if the timeline has no depth that dry.
+- **Given a field's readings, the answer is YES exactly when** they show a spell that's too long, in which every instant has a depth below the limit and none at or above it. It's NO exactly when no gap could hide one, and the period begins and ends with water that's measured at or above the limit.
+- **No gap overturns a YES or a NO.** Suppose that wherever there are depths, at least one of them is right, and that the water did anything at all in the gaps and outside the period, changing at any instant. Then it was too dry throughout each spell under a YES, and under a NO no spell that was too long reached into the period.
+- **The figures that come with an answer are exact.** A YES has each measured spell that's too long, whole, once and in order. An OPEN has each time that's in doubt, once and in order, with its measured dry time, its time in gaps, and whether it reaches an end of the records. A NO has the longest measured spell, or none if no time was measured that dry.
 
 The proofs stop at the timelines and the answer, before they're printed. They don't show that a checksum catches all damage, which no checksum can.
 

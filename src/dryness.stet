@@ -8,12 +8,19 @@ import ./timeline { Stretch }
 // The water may stay lower than `depth` for up to `max_dry` at a time.
 pub data Limit { depth: Depth, max_dry: Duration }
 
+// Which side of the limit the water is on.
+type Moisture = dry | wet
+
+fn Limit.moisture_at(self, depth: Depth) -> Moisture {
+  if depth < @depth { :dry } else { :wet }
+}
+
 pub type Verdict =
   | too_long(spells: List<Period>)
   | open(List<Doubt>)
   | within_limit(longest_spell: Duration?)
 
-// A time in which no reading shows the water at or above the limit.
+// A time in which the water was never measured wet.
 pub data Doubt {
   period: Period,
   measured_dry: Duration,
@@ -24,77 +31,67 @@ pub data Doubt {
 pub fn Doubt.in_gaps(self) -> Duration { @period.length() - @measured_dry }
 
 // The claims are worded in these terms, which call none of the code that they check.
-spec fn reads_dry(stretch: Stretch<Depth>, limit: Limit) -> Bool {
-  stretch.state is :known(depth) and depth < limit.depth
+spec fn reads_dry(stretch: Stretch<Moisture>) -> Bool { stretch.state is :known(:dry) }
+
+spec fn reads_wet(stretch: Stretch<Moisture>) -> Bool { stretch.state is :known(:wet) }
+
+spec fn is_long(water: [Stretch<Moisture>], first: Int, last: Int, max_dry: Duration) -> Bool {
+  0 <= first <= last < water.size and water[last].period.end - water[first].period.start > max_dry
 }
 
-spec fn reads_wet(stretch: Stretch<Depth>, limit: Limit) -> Bool {
-  stretch.state is :known(depth) and depth >= limit.depth
-}
-
-spec fn is_long(water: [Stretch<Depth>], first: Int, last: Int, limit: Limit) -> Bool {
-  0 <= first <= last < water.size
-    and water[last].period.end - water[first].period.start > limit.max_dry
-}
-
-spec fn always_dry(water: [Stretch<Depth>], first: Int, last: Int, limit: Limit) -> Bool {
+spec fn always_dry(water: [Stretch<Moisture>], first: Int, last: Int) -> Bool {
   every at, stretch in water {
-    if first <= at <= last { reads_dry(stretch, limit) }
+    if first <= at <= last { reads_dry(stretch) }
   }
 }
 
-spec fn never_wet(water: [Stretch<Depth>], first: Int, last: Int, limit: Limit) -> Bool {
+spec fn never_wet(water: [Stretch<Moisture>], first: Int, last: Int) -> Bool {
   every at, stretch in water {
-    if first <= at <= last { not reads_wet(stretch, limit) }
+    if first <= at <= last { not reads_wet(stretch) }
   }
 }
 
-spec fn shows_long_spell(water: [Stretch<Depth>], limit: Limit) -> Bool {
+spec fn shows_long_spell(water: [Stretch<Moisture>], max_dry: Duration) -> Bool {
   any first: Int, last: Int {
-    is_long(water, first, last, limit) and always_dry(water, first, last, limit)
+    is_long(water, first, last, max_dry) and always_dry(water, first, last)
   }
 }
 
-spec fn allows_long_spell(water: [Stretch<Depth>], limit: Limit) -> Bool {
+spec fn allows_long_spell(water: [Stretch<Moisture>], max_dry: Duration) -> Bool {
   any first: Int, last: Int {
-    is_long(water, first, last, limit) and never_wet(water, first, last, limit)
+    is_long(water, first, last, max_dry) and never_wet(water, first, last)
   }
 }
 
-spec fn may_be_dry_at_edge(water: [Stretch<Depth>], limit: Limit) -> Bool {
-  water.size > 0 and not (reads_wet(water[0], limit) and reads_wet(water[water.size - 1], limit))
+spec fn may_be_dry_at_edge(water: [Stretch<Moisture>]) -> Bool {
+  water.size > 0 and not (reads_wet(water[0]) and reads_wet(water[water.size - 1]))
 }
 
-spec fn is_span(period: Period, water: [Stretch<Depth>], first: Int, last: Int) -> Bool {
+spec fn is_span(period: Period, water: [Stretch<Moisture>], first: Int, last: Int) -> Bool {
   0 <= first <= last < water.size
     and period.start == water[first].period.start
     and period.end == water[last].period.end
 }
 
 // These stretches all read dry, and those on either side of them don't.
-spec fn is_spell(water: [Stretch<Depth>], first: Int, last: Int, limit: Limit) -> Bool {
+spec fn is_spell(water: [Stretch<Moisture>], first: Int, last: Int) -> Bool {
   0 <= first <= last < water.size
-    and always_dry(water, first, last, limit)
-    and (first == 0 or not reads_dry(water[first - 1], limit))
-    and (last == water.size - 1 or not reads_dry(water[last + 1], limit))
+    and always_dry(water, first, last)
+    and (first == 0 or not reads_dry(water[first - 1]))
+    and (last == water.size - 1 or not reads_dry(water[last + 1]))
 }
 
 // Each of the periods is a whole spell that's longer than `over`, and each such spell is there
 // once, in order of time.
-spec fn lists_spells(
-  spells: [Period],
-  water: [Stretch<Depth>],
-  limit: Limit,
-  over: Duration,
-) -> Bool {
+spec fn lists_spells(spells: [Period], water: [Stretch<Moisture>], over: Duration) -> Bool {
   is_in_order(spells)
     and (every spell in spells {
       spell.end - spell.start > over and any first: Int, last: Int {
-        is_spell(water, first, last, limit) and is_span(spell, water, first, last)
+        is_spell(water, first, last) and is_span(spell, water, first, last)
       }
     })
     and every first: Int, last: Int {
-      if is_spell(water, first, last, limit)
+      if is_spell(water, first, last)
           and water[last].period.end - water[first].period.start > over {
         any spell in spells { is_span(spell, water, first, last) }
       }
@@ -108,14 +105,13 @@ spec fn is_in_order(periods: [Period]) -> Bool {
 }
 
 // Some spell lasts just this long and none lasts longer, or it's none and nothing reads dry.
-spec fn is_longest_spell(longest: Duration?, water: [Stretch<Depth>], limit: Limit) -> Bool {
-  length = longest else return every stretch in water { not reads_dry(stretch, limit) }
+spec fn is_longest_spell(longest: Duration?, water: [Stretch<Moisture>]) -> Bool {
+  length = longest else return every stretch in water { not reads_dry(stretch) }
   (any first: Int, last: Int {
-    is_spell(water, first, last, limit)
-      and water[last].period.end - water[first].period.start == length
+    is_spell(water, first, last) and water[last].period.end - water[first].period.start == length
   })
     and every first: Int, last: Int {
-      if is_spell(water, first, last, limit) {
+      if is_spell(water, first, last) {
         water[last].period.end - water[first].period.start <= length
       }
     }
@@ -123,151 +119,178 @@ spec fn is_longest_spell(longest: Duration?, water: [Stretch<Depth>], limit: Lim
 
 // No reading in these stretches is wet, the ones on either side are, and either they last too long
 // or they reach an end of the records.
-spec fn is_doubtful(water: [Stretch<Depth>], first: Int, last: Int, limit: Limit) -> Bool {
+spec fn is_doubtful(water: [Stretch<Moisture>], first: Int, last: Int, max_dry: Duration) -> Bool {
   0 <= first <= last < water.size
-    and never_wet(water, first, last, limit)
-    and (first == 0 or reads_wet(water[first - 1], limit))
-    and (last == water.size - 1 or reads_wet(water[last + 1], limit))
-    and (is_long(water, first, last, limit) or first == 0 or last == water.size - 1)
+    and never_wet(water, first, last)
+    and (first == 0 or reads_wet(water[first - 1]))
+    and (last == water.size - 1 or reads_wet(water[last + 1]))
+    and (is_long(water, first, last, max_dry) or first == 0 or last == water.size - 1)
 }
 
-spec fn micros_in(stretch: Stretch<Depth>) -> Int {
+spec fn micros_in(stretch: Stretch<Moisture>) -> Int {
   stretch.period.end.micros() - stretch.period.start.micros()
 }
 
-spec fn micros_dry(stretches: [Stretch<Depth>], limit: Limit) -> Int {
-  stretches.sum(stretch => if reads_dry(stretch, limit) { micros_in(stretch) } else { 0 })
+spec fn micros_dry(stretches: [Stretch<Moisture>]) -> Int {
+  stretches.sum(stretch => if reads_dry(stretch) { micros_in(stretch) } else { 0 })
 }
 
-spec fn micros_in_gaps(stretches: [Stretch<Depth>]) -> Int {
+spec fn micros_in_gaps(stretches: [Stretch<Moisture>]) -> Int {
   stretches.sum(stretch => if stretch.state is :known(_) { 0 } else { micros_in(stretch) })
 }
 
-spec fn describes(
-  doubt: Doubt,
-  water: [Stretch<Depth>],
-  first: Int,
-  last: Int,
-  limit: Limit,
-) -> Bool {
+spec fn describes(doubt: Doubt, water: [Stretch<Moisture>], first: Int, last: Int) -> Bool {
   is_span(doubt.period, water, first, last)
-    and doubt.measured_dry.micros() == micros_dry(water[first..last + 1], limit)
+    and doubt.measured_dry.micros() == micros_dry(water[first..last + 1])
     and doubt.in_gaps().micros() == micros_in_gaps(water[first..last + 1])
     and doubt.may_begin_earlier == (first == 0)
     and doubt.may_end_later == (last == water.size - 1)
 }
 
 // Each doubt describes a doubtful time, and each such time is there once, in order.
-spec fn lists_doubts(doubts: [Doubt], water: [Stretch<Depth>], limit: Limit) -> Bool {
+spec fn lists_doubts(doubts: [Doubt], water: [Stretch<Moisture>], max_dry: Duration) -> Bool {
   is_in_order(doubts.map(doubt => doubt.period))
     and (every doubt in doubts {
       any first: Int, last: Int {
-        is_doubtful(water, first, last, limit) and describes(doubt, water, first, last, limit)
+        is_doubtful(water, first, last, max_dry) and describes(doubt, water, first, last)
       }
     })
     and every first: Int, last: Int {
-      if is_doubtful(water, first, last, limit) {
+      if is_doubtful(water, first, last, max_dry) {
         any doubt in doubts { is_span(doubt.period, water, first, last) }
       }
     }
 }
 
-pub fn judge(water: [Stretch<Depth>], limit: Limit) -> Verdict {
+pub fn judge(readings: [Sample<Depth>], whole: Period, limit: Limit) -> Verdict {
+  proved require every reading in readings { whole.covers(reading.period) }
+
+  // Rules 4 and 5 of NOTES.md, from the readings to the answer, with no word about stretches.
+  claim (result is :too_long(_)) == has_long_spell(readings, limit)
+  claim if result is :too_long(spells) { are_long_spells(spells, readings, limit) }
+  claim (result is :within_limit(_)) == rules_out_long_spell(readings, whole, limit)
+
+  // So the figures that judge_timeline claims are the ones that callers get.
+  claim if moisture_timeline(readings, whole, limit) returns water {
+    result == judge_timeline(water, limit.max_dry)
+  }
+
+  water = moisture_timeline(readings, whole, limit)
+  proof timeline_agrees_with_readings(readings, water, whole, limit)
+  judge_timeline(water, limit.max_dry)
+}
+
+// Readings that differ are only in dispute here if they're on opposite sides of the limit.
+fn moisture_timeline(
+  readings: [Sample<Depth>],
+  whole: Period,
+  limit: Limit,
+) -> List<Stretch<Moisture>> {
+  proved require every reading in readings { whole.covers(reading.period) }
+
+  claim timeline.fills(result, whole.start, whole.end)
+  claim follows_readings(result, readings, limit)
+
+  samples = readings.map(reading => Sample<Moisture> {
+    period: reading.period,
+    value: reading.value.map(depth => limit.moisture_at(depth)),
+    position: reading.position,
+  })
+
+  timeline.build(samples, whole)
+}
+
+fn judge_timeline(water: [Stretch<Moisture>], max_dry: Duration) -> Verdict {
   proved require timeline.is_unbroken(water)
 
-  claim (result is :too_long(_)) == shows_long_spell(water, limit)
+  claim (result is :too_long(_)) == shows_long_spell(water, max_dry)
   claim (result is :within_limit(_))
-    == not (allows_long_spell(water, limit) or may_be_dry_at_edge(water, limit))
+    == not (allows_long_spell(water, max_dry) or may_be_dry_at_edge(water))
 
-  claim if result is :too_long(spells) { lists_spells(spells, water, limit, limit.max_dry) }
-  claim if result is :open(doubts) { lists_doubts(doubts, water, limit) }
-  claim if result is :within_limit(longest) { is_longest_spell(longest, water, limit) }
+  claim if result is :too_long(spells) { lists_spells(spells, water, max_dry) }
+  claim if result is :open(doubts) { lists_doubts(doubts, water, max_dry) }
+  claim if result is :within_limit(longest) { is_longest_spell(longest, water) }
 
-  spells = measured_spells(water, limit)
-  long_spells = spells.filter(spell => spell.length() > limit.max_dry)
+  spells = measured_spells(water, max_dry)
+  long_spells = spells.filter(spell => spell.length() > max_dry)
   if not long_spells.is_empty() { return :too_long(long_spells) }
 
-  doubtful = doubtful_runs(water, limit)
-  if not doubtful.is_empty() {
-    return :open(doubtful.map(run => doubt_about(run, water, limit)))
-  }
+  doubtful = doubtful_runs(water, max_dry)
+  if not doubtful.is_empty() { return :open(doubtful.map(run => doubt_about(run, water))) }
 
   :within_limit(spells.map(spell => spell.length()).max())
 }
 
-spec fn is_ascending(water: [Stretch<Depth>]) -> Bool {
+spec fn is_ascending(water: [Stretch<Moisture>]) -> Bool {
   every later in 0..water.size {
     every at in 0..later { water[at].period.end <= water[later].period.start }
   }
 }
 
-fn measured_spells(water: [Stretch<Depth>], limit: Limit) -> List<Period> {
+fn measured_spells(water: [Stretch<Moisture>], max_dry: Duration) -> List<Period> {
   proved require is_ascending(water)
 
-  claim (any spell in result { spell.length() > limit.max_dry }) == shows_long_spell(water, limit)
-  claim lists_spells(result, water, limit, 0s)
+  claim (any spell in result { spell.length() > max_dry }) == shows_long_spell(water, max_dry)
+  claim lists_spells(result, water, 0s)
   claim if result.size == 0 {
-    every stretch in water { not reads_dry(stretch, limit) }
+    every stretch in water { not reads_dry(stretch) }
   }
 
-  runs = runs_of(water.map(stretch => is_dry(stretch, limit)))
+  runs = runs_of(water.map(stretch => is_dry(stretch)))
   runs.map(run => run.period(water))
 }
 
-fn doubtful_runs(water: [Stretch<Depth>], limit: Limit) -> List<Run> {
+fn doubtful_runs(water: [Stretch<Moisture>], max_dry: Duration) -> List<Run> {
   proved require is_ascending(water)
 
-  claim (result.size > 0) == (allows_long_spell(water, limit) or may_be_dry_at_edge(water, limit))
+  claim (result.size > 0) == (allows_long_spell(water, max_dry) or may_be_dry_at_edge(water))
   claim are_apart(result)
-  claim every run in result { is_doubtful(water, run.first, run.last, limit) }
+  claim every run in result { is_doubtful(water, run.first, run.last, max_dry) }
   claim every first: Int, last: Int {
-    if is_doubtful(water, first, last, limit) { result.has(Run { first, last }) }
+    if is_doubtful(water, first, last, max_dry) { result.has(Run { first, last }) }
   }
 
-  runs = runs_of(water.map(stretch => may_be_dry(stretch, limit)))
-  prove every run in runs { never_wet(water, run.first, run.last, limit) }
+  runs = runs_of(water.map(stretch => may_be_dry(stretch)))
+  prove every run in runs { never_wet(water, run.first, run.last) }
 
   // A time with no wet reading lies within one run.
   prove every first: Int, last: Int {
-    if 0 <= first <= last < water.size and never_wet(water, first, last, limit) {
+    if 0 <= first <= last < water.size and never_wet(water, first, last) {
       any run in runs { run.first <= first and last <= run.last }
     }
   }
 
-  runs.filter(run => leaves_doubt(run, water, limit))
+  runs.filter(run => leaves_doubt(run, water, max_dry))
 }
 
-fn is_dry(stretch: Stretch<Depth>, limit: Limit) -> Bool {
-  stretch.state is :known(depth) and depth < limit.depth
-}
+fn is_dry(stretch: Stretch<Moisture>) -> Bool { stretch.state is :known(:dry) }
 
-fn may_be_dry(stretch: Stretch<Depth>, limit: Limit) -> Bool {
-  stretch.state is :unknown | :disputed(_, _) or is_dry(stretch, limit)
+fn may_be_dry(stretch: Stretch<Moisture>) -> Bool {
+  stretch.state is :unknown | :disputed(_, _) or is_dry(stretch)
 }
 
 // A spell that may reach past either end of the records could be of any length, whether it was
 // measured there or lies in a gap.
-fn leaves_doubt(run: Run, water: [Stretch<Depth>], limit: Limit) -> Bool {
-  run.first == 0 or run.last == water.size - 1 or run.period(water).length() > limit.max_dry
+fn leaves_doubt(run: Run, water: [Stretch<Moisture>], max_dry: Duration) -> Bool {
+  run.first == 0 or run.last == water.size - 1 or run.period(water).length() > max_dry
 }
 
-fn doubt_about(run: Run, water: [Stretch<Depth>], limit: Limit) -> Doubt {
+fn doubt_about(run: Run, water: [Stretch<Moisture>]) -> Doubt {
   proved require timeline.is_unbroken(water)
-  proved require 0 <= run.first <= run.last < water.size
-    and never_wet(water, run.first, run.last, limit)
+  proved require 0 <= run.first <= run.last < water.size and never_wet(water, run.first, run.last)
 
-  claim describes(result, water, run.first, run.last, limit)
+  claim describes(result, water, run.first, run.last)
 
   stretches = water[run.first..run.last + 1]
   var measured_dry = 0s
   for at, stretch in stretches {
-    invariant measured_dry.micros() == micros_dry(stretches[..at], limit)
+    invariant measured_dry.micros() == micros_dry(stretches[..at])
     invariant measured_dry >= 0s and micros_in_gaps(stretches[..at]) >= 0
     invariant at == 0
       or measured_dry.micros() + micros_in_gaps(stretches[..at])
         == stretches[at - 1].period.end.micros() - stretches[0].period.start.micros()
 
-    if is_dry(stretch, limit) { measured_dry += stretch.period.length() }
+    if is_dry(stretch) { measured_dry += stretch.period.length() }
   }
 
   Doubt {
@@ -281,7 +304,7 @@ fn doubt_about(run: Run, water: [Stretch<Depth>], limit: Limit) -> Doubt {
 // Neighboring positions in a list, including both of these.
 data Run { first: Int, last: Int }
 
-fn Run.period(self, water: [Stretch<Depth>]) -> Period {
+fn Run.period(self, water: [Stretch<Moisture>]) -> Period {
   Period { start: water[@first].period.start, end: water[@last].period.end }
 }
 

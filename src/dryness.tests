@@ -1,25 +1,26 @@
 import ./helpers { hours }
 import ./sample { Position }
-import ./timeline { State, Witness }
 
 const position = Position { trace: 0, line: 1 }
 
-// In these tests, a timeline is drawn with one character for each hour.
-table state_of(symbol: u8) -> State<Depth> {
-  '~'  => :known(30)
-  '='  => :known(-150)
-  'd'  => :known(-151)
-  '!'  => :disputed(Witness { value: -200, position }, Witness { value: 30, position })
-  else => :unknown
+// In these tests, a field is drawn with one character for each hour's readings.
+table depths_of(symbol: u8) -> List<Depth?> {
+  '~'  => [30]
+  '='  => [-150]
+  'd'  => [-151]
+  '!'  => [-200, 30]
+  else => [none]
 }
 
 fn verdict_on(picture: Str, max_dry: Duration = 3h) -> Verdict {
-  water = List.filled_by(picture.size, at => Stretch {
-    period: hours(at, at + 1),
-    state: state_of(picture[at]),
-  })
+  var readings = List<Sample<Depth>>()
+  for at, symbol in picture.bytes {
+    for value in depths_of(symbol) {
+      readings.push(Sample { period: hours(at, at + 1), value, position })
+    }
+  }
 
-  judge(water, Limit { depth: -150, max_dry })
+  judge(readings, hours(0, picture.size), Limit { depth: -150, max_dry })
 }
 
 fn doubt(

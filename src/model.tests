@@ -123,16 +123,15 @@ fn facts_in(records: [Logged]) -> List<Fact> {
   facts
 }
 
-// `value` is none unless the records give just one.
-data Slot { number: Int, label: Text, value: Text? = none }
+data Slot { number: Int, label: Text, values: List<Text> }
 
 fn slots_of(facts: [Fact], gate: Text?, start: Int, end: Int) -> List<Slot> {
   List.filled_by(end - start, offset => {
     number = start + offset
     values =
       facts.filter(fact => fact.gate == gate and fact.slot == number).filter_map(fact => fact.value)
-    value = values.first() else return Slot { number, label: "unknown" }
-    if values.any(other => other != value) { return Slot { number, label: "disputed" } }
+    value = values.first() else return Slot { number, label: "unknown", values }
+    if values.any(other => other != value) { return Slot { number, label: "disputed", values } }
     label: Text = if gate is not none {
       value
     } else if value.starts_with("-") {
@@ -141,11 +140,11 @@ fn slots_of(facts: [Fact], gate: Text?, start: Int, end: Int) -> List<Slot> {
       "flooded"
     }
 
-    Slot { number, label, value }
+    Slot { number, label, values }
   })
 }
 
-fn Slot.depth(self) -> Int? { (try @value).to_int() }
+fn Slot.depths(self) -> List<Int> { @values.filter_map(value => value.to_int()) }
 
 fn time_text(slot: Int) -> Text {
   minutes = slot * slot_minutes
@@ -172,7 +171,7 @@ fn timeline_rows(slots: [Slot]) -> List<Text> {
   slots.chunks_by(slot => slot.label).flat_map(run => {
     label = run[0].label
     if label == "disputed" { return run.map(slot => row(slot.number, 1, label)) }
-    depths = run.filter_map(slot => slot.depth())
+    depths = run.flat_map(slot => slot.depths())
     range: Text = match (depths.min(), depths.max()) {
       (some(low), some(high)) if low < high => " between {low} and {high} mm"
       (some(only), _) => " {only} mm"
@@ -192,8 +191,11 @@ pub data Question { depth: LimitDepth, slots: LimitSlots, is_minute_short: Bool 
 pub fn Question.minutes(self) -> Int { max(@slots * slot_minutes - Int(@is_minute_short), 0) }
 
 fn Question.is_too_long(self, run: [Slot]) -> Bool { run.size * slot_minutes > @minutes() }
-fn Question.is_dry(self, slot: Slot) -> Bool { slot.depth() is some(depth) and depth < @depth }
-fn Question.is_wet(self, slot: Slot) -> Bool { slot.depth() is some(depth) and depth >= @depth }
+fn Question.is_dry(self, slot: Slot) -> Bool { slot.depths().max() is some(most) and most < @depth }
+
+fn Question.is_wet(self, slot: Slot) -> Bool {
+  slot.depths().min() is some(least) and least >= @depth
+}
 
 fn doubt_rows(water: [Slot], question: Question) -> List<Text> {
   water.split_where(slot => question.is_wet(slot)).filter_map(run => {

@@ -12,55 +12,6 @@ spec fn was_dry(period: Period, truth: Truth, limit: Limit) -> Bool {
   }
 }
 
-spec fn is_true_where_known(water: [Stretch<Depth>], truth: Truth) -> Bool {
-  every stretch in water {
-    every moment: Moment {
-      if stretch.period.includes(moment) and stretch.state is :known(depth) {
-        truth.depth_at(moment) == depth
-      }
-    }
-  }
-}
-
-// Whatever the water did in the gaps and outside the period, each spell under a YES happened, and
-// a NO missed none that reaches into the period.
-pub proof fn no_gap_overturns_an_answer(
-  water: [Stretch<Depth>],
-  whole: Period,
-  truth: Truth,
-  limit: Limit,
-) {
-  require timeline.fills(water, whole.start, whole.end), is_true_where_known(water, truth)
-
-  claim if judge(water, limit) is :too_long(spells) {
-    spells.size > 0 and every spell in spells {
-      spell.length() > limit.max_dry and was_dry(spell, truth, limit)
-    }
-  }
-
-  claim if judge(water, limit) is :within_limit(_) {
-    every spell: Period {
-      if whole.overlaps(spell) and was_dry(spell, truth, limit) { spell.length() <= limit.max_dry }
-    }
-  }
-
-  prove every first: Int, last: Int, spell: Period {
-    if is_span(spell, water, first, last) and always_dry(water, first, last, limit) {
-      was_dry(spell, truth, limit)
-    }
-  } by {
-    measured_spell_happened(water, first, last, spell, truth, limit)
-  }
-
-  prove every spell: Period {
-    if whole.overlaps(spell) and was_dry(spell, truth, limit) and spell.length() > limit.max_dry {
-      allows_long_spell(water, limit) or may_be_dry_at_edge(water, limit)
-    }
-  } by {
-    real_spell_is_allowed(water, whole, spell, truth, limit)
-  }
-}
-
 spec fn has_dry_reading(readings: [Sample<Depth>], moment: Moment, limit: Limit) -> Bool {
   any reading in readings {
     reading.period.includes(moment) and reading.value is some(depth) and depth < limit.depth
@@ -78,10 +29,43 @@ spec fn is_measured_dry(readings: [Sample<Depth>], moment: Moment, limit: Limit)
   has_dry_reading(readings, moment, limit) and not has_wet_reading(readings, moment, limit)
 }
 
+spec fn is_measured_wet(readings: [Sample<Depth>], moment: Moment, limit: Limit) -> Bool {
+  has_wet_reading(readings, moment, limit) and not has_dry_reading(readings, moment, limit)
+}
+
 spec fn is_measured_spell(readings: [Sample<Depth>], spell: Period, limit: Limit) -> Bool {
   every moment: Moment {
     if spell.includes(moment) { is_measured_dry(readings, moment, limit) }
   }
+}
+
+spec fn is_possible_spell(readings: [Sample<Depth>], spell: Period, limit: Limit) -> Bool {
+  every moment: Moment {
+    if spell.includes(moment) { not is_measured_wet(readings, moment, limit) }
+  }
+}
+
+spec fn has_long_spell(readings: [Sample<Depth>], limit: Limit) -> Bool {
+  any spell: Period {
+    spell.length() > limit.max_dry and is_measured_spell(readings, spell, limit)
+  }
+}
+
+spec fn are_long_spells(spells: [Period], readings: [Sample<Depth>], limit: Limit) -> Bool {
+  spells.size > 0 and every spell in spells {
+    spell.length() > limit.max_dry and is_measured_spell(readings, spell, limit)
+  }
+}
+
+// The water was measured wet at both ends of the period, and often enough in between.
+spec fn rules_out_long_spell(readings: [Sample<Depth>], whole: Period, limit: Limit) -> Bool {
+  is_measured_wet(readings, whole.start, limit)
+    and is_measured_wet(readings, whole.end - 1us, limit)
+    and every spell: Period {
+      if whole.covers(spell) and is_possible_spell(readings, spell, limit) {
+        spell.length() <= limit.max_dry
+      }
+    }
 }
 
 // Whenever any readings give a depth, at least one of them is right.
@@ -97,116 +81,161 @@ spec fn is_true_where_read(readings: [Sample<Depth>], truth: Truth) -> Bool {
   }
 }
 
-// Rules 4 and 5 of NOTES.md, from a field's readings to its answer, with no word about stretches.
-pub proof fn answers_follow_from_the_readings(
+// Whatever the water did in the gaps and outside the period, each spell under a YES happened, and
+// a NO missed none that reaches into the period.
+pub proof fn no_gap_overturns_an_answer(
   readings: [Sample<Depth>],
   whole: Period,
   truth: Truth,
   limit: Limit,
 ) {
   require every reading in readings { whole.covers(reading.period) }
+  require is_true_where_read(readings, truth)
 
-  claim if timeline.build(readings, whole) returns water and judge(water, limit) returns verdict {
-    (verdict is :too_long(_)) == any spell: Period {
-      spell.length() > limit.max_dry and is_measured_spell(readings, spell, limit)
+  claim if judge(readings, whole, limit) is :too_long(spells) {
+    spells.size > 0 and every spell in spells {
+      spell.length() > limit.max_dry and was_dry(spell, truth, limit)
     }
   }
 
-  claim if timeline.build(readings, whole) returns water and judge(water, limit) returns verdict {
-    if verdict is :within_limit(_) and is_true_where_read(readings, truth) {
-      every spell: Period {
-        if whole.overlaps(spell) and was_dry(spell, truth, limit) {
-          spell.length() <= limit.max_dry
-        }
-      }
-    }
-  }
-
-  if timeline.build(readings, whole) returns water {
-    prove every first: Int, last: Int, spell: Period {
-      if is_span(spell, water, first, last) and always_dry(water, first, last, limit) {
-        is_measured_spell(readings, spell, limit)
-      }
-    } by {
-      shown_spell_was_measured(readings, water, first, last, spell, limit)
-    }
-
-    prove every spell: Period {
-      if spell.length() > limit.max_dry and is_measured_spell(readings, spell, limit) {
-        shows_long_spell(water, limit)
-      }
-    } by {
-      measured_spell_is_shown(readings, water, whole, spell, limit)
-    }
-
-    // The first spell that's listed is the one that the claim says exists.
-    prove if judge(water, limit) is :too_long(spells) {
-      spells.size > 0
-        and spells[0].length() > limit.max_dry
-        and is_measured_spell(readings, spells[0], limit)
-    }
-
-    if is_true_where_read(readings, truth) {
-      no_gap_overturns_an_answer(water, whole, truth, limit)
+  claim if judge(readings, whole, limit) is :within_limit(_) {
+    every spell: Period {
+      if whole.overlaps(spell) and was_dry(spell, truth, limit) { spell.length() <= limit.max_dry }
     }
   }
 }
 
-proof fn shown_spell_was_measured(
+// The timeline is dry just where the water was measured dry, and wet just where it was measured
+// wet.
+spec fn follows_readings(
+  water: [Stretch<Moisture>],
   readings: [Sample<Depth>],
-  water: [Stretch<Depth>],
+  limit: Limit,
+) -> Bool {
+  every stretch in water {
+    every moment: Moment {
+      if stretch.period.includes(moment) {
+        reads_dry(stretch) == is_measured_dry(readings, moment, limit)
+          and reads_wet(stretch) == is_measured_wet(readings, moment, limit)
+      }
+    }
+  }
+}
+
+proof fn timeline_agrees_with_readings(
+  readings: [Sample<Depth>],
+  water: [Stretch<Moisture>],
+  whole: Period,
+  limit: Limit,
+) {
+  require every reading in readings { whole.covers(reading.period) }
+  require timeline.fills(water, whole.start, whole.end), follows_readings(water, readings, limit)
+
+  claim every first: Int, last: Int, spell: Period {
+    if is_span(spell, water, first, last) and always_dry(water, first, last) {
+      is_measured_spell(readings, spell, limit)
+    }
+  } by {
+    span_was_read(readings, water, first, last, spell, limit)
+  }
+
+  claim shows_long_spell(water, limit.max_dry) == has_long_spell(readings, limit)
+  claim (allows_long_spell(water, limit.max_dry) or may_be_dry_at_edge(water))
+    == not rules_out_long_spell(readings, whole, limit)
+
+  prove is_ascending(water)
+  prove every first: Int, last: Int {
+    if is_long(water, first, last, limit.max_dry) {
+      (if always_dry(water, first, last) { has_long_spell(readings, limit) })
+        and (if never_wet(water, first, last) { not rules_out_long_spell(readings, whole, limit) })
+    }
+  } by {
+    spec spell = Period { start: water[first].period.start, end: water[last].period.end }
+    span_was_read(readings, water, first, last, spell, limit)
+    prove whole.covers(spell) and spell.length() > limit.max_dry
+  }
+
+  prove every spell: Period {
+    if spell.length() > limit.max_dry and is_measured_spell(readings, spell, limit) {
+      shows_long_spell(water, limit.max_dry)
+    }
+  } by {
+    prove is_measured_dry(readings, spell.start, limit)
+      and is_measured_dry(readings, spell.end - 1us, limit)
+    long_spell_is_shown(readings, water, whole, spell, limit)
+  }
+
+  prove every spell: Period {
+    if whole.covers(spell)
+        and spell.length() > limit.max_dry
+        and is_possible_spell(readings, spell, limit) {
+      allows_long_spell(water, limit.max_dry)
+    }
+  } by {
+    long_spell_is_shown(readings, water, whole, spell, limit)
+  }
+
+  prove water[0].period.includes(whole.start)
+    and water[water.size - 1].period.includes(whole.end - 1us)
+}
+
+proof fn span_was_read(
+  readings: [Sample<Depth>],
+  water: [Stretch<Moisture>],
   first: Int,
   last: Int,
   spell: Period,
   limit: Limit,
 ) {
-  require timeline.is_unbroken(water),
-    every stretch in water { timeline.is_faithful(stretch, readings) }
-  require is_span(spell, water, first, last), always_dry(water, first, last, limit)
+  require timeline.is_unbroken(water), follows_readings(water, readings, limit)
+  require is_span(spell, water, first, last)
 
-  claim is_measured_spell(readings, spell, limit)
+  claim if always_dry(water, first, last) { is_measured_spell(readings, spell, limit) }
+  claim if never_wet(water, first, last) { is_possible_spell(readings, spell, limit) }
 
   prove is_ascending(water)
   prove every moment: Moment {
-    if spell.includes(moment) { is_measured_dry(readings, moment, limit) }
+    if spell.includes(moment) {
+      (if always_dry(water, first, last) { is_measured_dry(readings, moment, limit) })
+        and (if never_wet(water, first, last) { not is_measured_wet(readings, moment, limit) })
+    }
   } by {
     spec at = index_at(water, moment)
     prove first <= at <= last and water[at].period.includes(moment)
   }
 }
 
-proof fn measured_spell_is_shown(
+proof fn long_spell_is_shown(
   readings: [Sample<Depth>],
-  water: [Stretch<Depth>],
+  water: [Stretch<Moisture>],
   whole: Period,
   spell: Period,
   limit: Limit,
 ) {
-  require every reading in readings { whole.covers(reading.period) }
-  require timeline.fills(water, whole.start, whole.end),
-    every stretch in water { timeline.is_faithful(stretch, readings) }
-  require spell.length() > limit.max_dry, is_measured_spell(readings, spell, limit)
+  require timeline.fills(water, whole.start, whole.end), follows_readings(water, readings, limit)
+  require whole.covers(spell), spell.length() > limit.max_dry
 
-  claim shows_long_spell(water, limit)
+  claim if is_measured_spell(readings, spell, limit) { shows_long_spell(water, limit.max_dry) }
+  claim if is_possible_spell(readings, spell, limit) { allows_long_spell(water, limit.max_dry) }
 
   prove is_ascending(water)
-  prove is_measured_dry(readings, spell.start, limit)
-    and is_measured_dry(readings, spell.end - 1us, limit)
-  prove whole.covers(spell)
 
   spec first = index_at(water, spell.start)
   spec last = index_at(water, spell.end - 1us)
-  prove every at in first..=last { reads_dry(water[at], limit) } by {
+  prove every at in first..=last {
+    (if is_measured_spell(readings, spell, limit) { reads_dry(water[at]) })
+      and (if is_possible_spell(readings, spell, limit) { not reads_wet(water[at]) })
+  } by {
     spec moment = max(spell.start, water[at].period.start)
     prove spell.includes(moment) and water[at].period.includes(moment)
   }
 
   // The stretches that the spell touches last at least as long as it does.
-  long_time_counts(water, first, last, limit)
+  long_time_counts(water, first, last, limit.max_dry)
 }
 
 // The first stretch that ends after the moment, or the size if there's none.
-spec fn index_at(water: [Stretch<Depth>], moment: Moment) -> Int {
+spec fn index_at(water: [Stretch<Moisture>], moment: Moment) -> Int {
   opaque
 
   claim 0 <= result <= water.size
@@ -216,65 +245,10 @@ spec fn index_at(water: [Stretch<Depth>], moment: Moment) -> Int {
   water.find_where(stretch => moment < stretch.period.end) else water.size
 }
 
-proof fn measured_spell_happened(
-  water: [Stretch<Depth>],
-  first: Int,
-  last: Int,
-  spell: Period,
-  truth: Truth,
-  limit: Limit,
-) {
-  require timeline.is_unbroken(water), is_true_where_known(water, truth)
-  require is_span(spell, water, first, last), always_dry(water, first, last, limit)
-
-  claim was_dry(spell, truth, limit)
-
-  prove is_ascending(water)
-  prove every moment: Moment {
-    if spell.includes(moment) { truth.depth_at(moment) < limit.depth }
-  } by {
-    spec at = index_at(water, moment)
-    prove first <= at <= last and water[at].period.includes(moment)
-  }
-}
-
-proof fn real_spell_is_allowed(
-  water: [Stretch<Depth>],
-  whole: Period,
-  spell: Period,
-  truth: Truth,
-  limit: Limit,
-) {
-  require timeline.fills(water, whole.start, whole.end), is_true_where_known(water, truth)
-  require whole.overlaps(spell), was_dry(spell, truth, limit), spell.length() > limit.max_dry
-
-  claim allows_long_spell(water, limit) or may_be_dry_at_edge(water, limit)
-
-  if spell.start < whole.start {
-    prove water[0].period.includes(whole.start) and spell.includes(whole.start)
-    return
-  }
-
-  if whole.end < spell.end {
-    prove water[water.size - 1].period.includes(whole.end - 1us) and spell.includes(whole.end - 1us)
-    return
-  }
-
-  spec first = index_at(water, spell.start)
-  spec last = index_at(water, spell.end - 1us)
-  prove every at in first..=last { not reads_wet(water[at], limit) } by {
-    spec moment = max(spell.start, water[at].period.start)
-    prove spell.includes(moment) and water[at].period.includes(moment)
-  }
-
-  // The stretches that the spell touches last at least as long as it does.
-  long_time_counts(water, first, last, limit)
-}
-
 // Names the positions that each `any` asks for, which saves a long search.
-proof fn long_time_counts(water: [Stretch<Depth>], first: Int, last: Int, limit: Limit) {
-  require is_long(water, first, last, limit)
+proof fn long_time_counts(water: [Stretch<Moisture>], first: Int, last: Int, max_dry: Duration) {
+  require is_long(water, first, last, max_dry)
 
-  claim if never_wet(water, first, last, limit) { allows_long_spell(water, limit) }
-  claim if always_dry(water, first, last, limit) { shows_long_spell(water, limit) }
+  claim if never_wet(water, first, last) { allows_long_spell(water, max_dry) }
+  claim if always_dry(water, first, last) { shows_long_spell(water, max_dry) }
 }
