@@ -143,6 +143,30 @@ test "a dispute gets a new row when other records take it over" with scenarios {
   })
 }
 
+test "one dispute is one row, even if the records' steps are staggered" with scenarios {
+  input = trace_of([
+    "D a 2026-06-01T00:00 120 1 1 1",
+    "D a 2026-06-01T01:00 120 2 2 2",
+    "G a 2026-06-01T00:00 inlet c120 c120 c120",
+    "G a 2026-06-01T01:00 inlet o120 o120 o120",
+  ])
+  stdout = """
+    Field a, 2026-06-01 00:00 to 2026-06-01 07:00
+      Water
+        2026-06-01 00:00 to 2026-06-01 01:00          1h  flooded      1 mm
+        2026-06-01 01:00 to 2026-06-01 06:00          5h  disputed     -:1 says 1 mm, but -:2 says 2 mm
+        2026-06-01 06:00 to 2026-06-01 07:00          1h  flooded      2 mm
+      Gate inlet
+        2026-06-01 00:00 to 2026-06-01 01:00          1h  closed
+        2026-06-01 01:00 to 2026-06-01 06:00          5h  disputed     -:3 says closed, but -:4 says open
+        2026-06-01 06:00 to 2026-06-01 07:00          1h  open
+
+    """
+  with_tool(() => {
+    expect run_command("-", input: input) == CommandResult { stdout }
+  })
+}
+
 test "an empty trace says so, and one that can't be read stops the report" with scenarios {
   with_tool(() => {
     expect run_command("-") == CommandResult { stdout: "There are no readable records.\n" }
