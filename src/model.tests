@@ -287,7 +287,7 @@ fn slot_at(date: Str, clock: Str) -> Int {
 // so this checks the two that it names, and puts a row for each slot in its place.
 pub fn with_disputes_checked(printed: Str, records: [Logged]) -> List<Text> {
   facts = facts_in(records)
-  var lines = List<Text>(), field = "", gate: Text? = none
+  var lines = List<Text>(), field = "", gate: Text? = none, sides_above = ""
   for spaced in printed.lines() {
     words = spaced.words().list()
     line = words.join(" ")
@@ -296,8 +296,13 @@ pub fn with_disputes_checked(printed: Str, records: [Logged]) -> List<Text> {
     if words is ["Gate", name] { gate = name }
     (_, some(sides)) = line.cut_text(" disputed ") else {
       lines.push(line)
+      sides_above = ""
       continue
     }
+
+    // A row lasts until there's something else to say.
+    expect sides != sides_above
+    sides_above = sides
 
     start = slot_at(words[0], words[1])
     end = slot_at(words[3], words[4])
