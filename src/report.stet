@@ -95,15 +95,14 @@ fn depth_range(run: [Stretch<Depth>]) -> Text {
   if lowest == highest { "{lowest} mm" } else { "between {lowest} and {highest} mm" }
 }
 
-fn dispute_row<T: Copy>(
+fn dispute_row<T>(
   period: Period,
   witnesses: [Witness<T>],
   trace_names: [Text],
   describe: fn(T) -> Text,
 ) -> Row {
-  sides = witnesses
-    .sorted_by(witness => (witness.position.trace, witness.position.line))
-    .map(witness => "{witness.position.text(trace_names)} says {describe(witness.value)}")
+  sides =
+    witnesses.map(witness => "{witness.position.text(trace_names)} says {describe(witness.value)}")
   Row { period, label: "disputed", detail: sides.join(", but ") }
 }
 

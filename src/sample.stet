@@ -3,6 +3,8 @@ import ./period { Period }
 // Where a record is: which of the traces it's in, from 0, and on which line, from 1.
 pub data Position { trace: Int, line: Int }
 
+pub Position is Ordered
+
 pub fn Position.text(self, trace_names: [Text]) -> Text { "{trace_names[@trace]}:{@line}" }
 
 // What one record says of the water or of a gate during one period. `value` is none where the

@@ -7,6 +7,11 @@ pub type State<T> = known(T) | unknown | disputed(Witness<T>, Witness<T>)
 // One side of a dispute.
 pub data Witness<T> { value: T, position: Position }
 
+// The record that was read first comes first, so that the same dispute is always the same state.
+fn dispute<T: Copy>(a: Witness<T>, b: Witness<T>) -> State<T> {
+  if a.position <= b.position { :disputed(a, b) } else { :disputed(b, a) }
+}
+
 pub data Stretch<T> { period: Period, state: State<T> }
 
 // Each stretch begins where the one before it ends.
@@ -184,7 +189,7 @@ fn Front.first_stretch(self, rest: Period) -> Stretch<T> {
     if @rival is some(rival) and rival.value is some(other) and rest.start < rival.period.end {
       first = Witness { value, position: leader.position }
       second = Witness { value: other, position: rival.position }
-      return Stretch { period: rest.until(rival.period.end), state: :disputed(first, second) }
+      return Stretch { period: rest.until(rival.period.end), state: dispute(first, second) }
     }
 
     return Stretch { period: rest.until(leader.period.end), state: :known(value) }

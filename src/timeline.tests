@@ -48,7 +48,7 @@ test "a dispute names the records that disagree at that time, and not one that h
     on_line(3, reading(1, 4, 40)),
   ]
   expect build(samples, hours(0, 5)) == [
-    stretch(0, 1, :disputed(witness(2, -7), witness(1, 40))),
+    stretch(0, 1, :disputed(witness(1, 40), witness(2, -7))),
     stretch(1, 4, :disputed(witness(2, -7), witness(3, 40))),
     stretch(4, 5, :known(-7)),
   ]
