@@ -36,7 +36,7 @@ A damaged record is reported on standard error by file and line, and is left out
 
     samples/damaged.trace:3: damaged record: its checksum doesn't match
 
-The exit code is 1 if a record was damaged, 2 for a wrong option or a trace that can't be read, 3 if the output couldn't be written, and otherwise 0.
+The exit code is 1 if a record was damaged, 2 for a wrong option or a trace that can't be read, 3 if the output couldn't be written, and otherwise 0. If the output's reader stops early, as `head` does, the command ends quietly by SIGPIPE, which a shell shows as 141.
 
 ## The trace format
 

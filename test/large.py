@@ -2,14 +2,17 @@
 """Runs large traces through the built program, $PROGRAM, and checks what it answers."""
 import datetime
 import os
+import signal
 import subprocess
 import zlib
 
 
-def run(bodies):
+def run(bodies, stdout=subprocess.PIPE):
     trace = "".join(f"{body} *{zlib.crc32(f'{body} '.encode()):08x}\n" for body in bodies)
     command = [os.environ["PROGRAM"], "-", "--limit", "-150", "--max-dry", "2d"]
-    return subprocess.run(command, input=trace, capture_output=True, text=True, timeout=60)
+    return subprocess.run(
+        command, input=trace, stdout=stdout, stderr=subprocess.PIPE, text=True, timeout=60
+    )
 
 
 # Fifty fields are read every 15 minutes for a year, and the newest records come first. Each week has
@@ -28,6 +31,12 @@ assert year.stdout.count("2d measured dry, 1d in gaps") == 25 * 52
 # Every one of these records overlaps all the others.
 overlapping = run(f"D a 2026-01-01T00:00 {step} -200" for step in range(1, 144_001))
 assert overlapping.returncode == 0 and "100d  too dry" in overlapping.stdout
+
+# Nobody reads this report, as after `| head`.
+reading_end, writing_end = os.pipe()
+os.close(reading_end)
+unread = run((day_record(field, 0) for field in range(1000)), stdout=writing_end)
+assert (unread.returncode, unread.stderr) == (-signal.SIGPIPE, "")
 
 one_line = run(["D a 2026-01-01T00:00 1" + " -200" * 1_440_000])
 assert one_line.returncode == 0 and "1000d  too dry" in one_line.stdout
