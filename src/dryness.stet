@@ -117,7 +117,7 @@ spec fn is_longest_spell(longest: Duration?, water: [Stretch<Moisture>]) -> Bool
     }
 }
 
-// No reading in these stretches is wet, the ones on either side are, and either they last too long
+// None of these stretches is wet, the ones on either side are, and either they last too long
 // or they reach an end of the records.
 spec fn is_doubtful(water: [Stretch<Moisture>], first: Int, last: Int, max_dry: Duration) -> Bool {
   0 <= first <= last < water.size
@@ -251,7 +251,6 @@ fn doubtful_runs(water: [Stretch<Moisture>], max_dry: Duration) -> List<Run> {
   }
 
   runs = runs_of(water.map(stretch => may_be_dry(stretch)))
-  prove every run in runs { never_wet(water, run.first, run.last) }
 
   // A time with no wet reading lies within one run.
   prove every first: Int, last: Int {

@@ -135,8 +135,6 @@ proof fn timeline_agrees_with_readings(
     if is_span(spell, water, first, last) and always_dry(water, first, last) {
       is_measured_spell(readings, spell, limit)
     }
-  } by {
-    span_was_read(readings, water, first, last, spell, limit)
   }
 
   claim shows_long_spell(water, limit.max_dry) == has_long_spell(readings, limit)
@@ -152,7 +150,6 @@ proof fn timeline_agrees_with_readings(
   } by {
     spec spell = Period { start: water[first].period.start, end: water[last].period.end }
     span_was_read(readings, water, first, last, spell, limit)
-    prove whole.covers(spell) and spell.length() > limit.max_dry
   }
 
   prove every spell: Period {
@@ -160,8 +157,6 @@ proof fn timeline_agrees_with_readings(
       shows_long_spell(water, limit.max_dry)
     }
   } by {
-    prove is_measured_dry(readings, spell.start, limit)
-      and is_measured_dry(readings, spell.end - 1us, limit)
     long_spell_is_shown(readings, water, whole, spell, limit)
   }
 
@@ -172,9 +167,11 @@ proof fn timeline_agrees_with_readings(
       allows_long_spell(water, limit.max_dry)
     }
   } by {
+    // The same argument serves for a spell that's only possible.
     long_spell_is_shown(readings, water, whole, spell, limit)
   }
 
+  // The first and last stretches say what was measured at the period's ends.
   prove water[0].period.includes(whole.start)
     and water[water.size - 1].period.includes(whole.end - 1us)
 }
@@ -217,8 +214,6 @@ proof fn long_spell_is_shown(
 
   claim if is_measured_spell(readings, spell, limit) { shows_long_spell(water, limit.max_dry) }
   claim if is_possible_spell(readings, spell, limit) { allows_long_spell(water, limit.max_dry) }
-
-  prove is_ascending(water)
 
   spec first = index_at(water, spell.start)
   spec last = index_at(water, spell.end - 1us)
