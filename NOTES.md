@@ -1,25 +1,44 @@
 # Notes
 
 ## Open questions
-- **Is "too long" one unbroken spell, or a season's total?** It's taken as one spell. So 30 dry hours, a gap and 30 more leave a limit of 48 hours open, since the field may have been watered in the gap.
-- **How much time does a reading measure?** It's taken as the step that its record declares, starting at the reading's own time, and never more.
-- **What if a field is dry, or isn't measured, where its records begin or end?** A spell there could be of any length, so the answer is open, unless a measured spell is already too long. That includes a gate record that runs a few minutes past the last depth. The alternative is to ask only about time inside the period, which would give NO for a short spell or gap at either end.
-- **Which record is right when two disagree?** Neither is preferred. That time is shown as disputed, and both records are reported. It counts as a gap only if one depth is below the limit and another isn't, since otherwise the answer is the same whichever is right.
-- **Should a dispute show every record, if more than two disagree?** Two of them are named. So with 6, 7 and -200 mm the row may show just 6 and 7, though the answer counts all three. The alternative is to name the lowest and the highest, or all of them.
-- **Should a whole record be rescued from a damaged line?** It isn't. If a logger is cut off partway through a record and writes its next one on the same line, both are left out, and the line is reported. The alternative is to search the line for a part that matches its checksum.
+- **Is the summary printed when there's no field at all?** It isn't. An empty plan with no intact record gives just "There are no readable records.", and then any "Left out". The alternative is to print the summary's question with nothing under it.
+- **Should the summary repeat a name that several stages share?** It does, once for each stage, as in `YES in drying, drying`. The alternative is to give each name once.
 
 ## Rules that must always hold
 1. A missing reading never turns into a depth.
 2. A valid depth, however negative, is never dropped as missing.
 3. A timeline shows every minute of its field's period once, and says only what the records say about that minute, for gates as for water.
-4. I'm told that a field was too dry for too long exactly when measured time alone shows it.
-5. I'm never told that a field was fine over a period when a gap in it could hide any part of a spell that was too long.
+4. I'm told that a field, or a stage under a plan, was too dry for too long exactly when measured time alone shows it.
+5. Without a plan, I'm never told that a field was fine over a period when a gap in it could hide any part of a spell that was too long.
 6. A damaged record is reported with its position. It adds nothing to a timeline, and spoils no record on another line.
+7. Whatever the water did in the gaps, a stage's YES or NO is still right about its spells, as they're counted under a plan.
+8. Cutting a stage in two, with the same LIMIT and MAX-DRY, never changes whether its field is YES, OPEN or NO.
+9. Every field that's in the plan or has an intact record is in the summary exactly once.
 
 ## Other rules
+The owner has settled these six:
+- "Too long" is one unbroken spell, and not a season's total. So 30 dry hours, a gap and 30 more leave a limit of 48 hours open, since the field may have been watered in the gap.
+- A reading measures the step that its record declares, starting at the reading's own time, and never more.
+- Without a plan, if a field is dry or isn't measured where its records begin or end, the answer is open, unless a measured spell is already too long. That includes a gate record that runs a few minutes past the last depth.
+- When two records disagree, neither is preferred. That time is shown as disputed, and both records are reported. It counts as a gap only if one depth is below the limit and another isn't.
+- A dispute names two records, even if more disagree. So with 6, 7 and -200 mm the row may show just 6 and 7, though the answer counts all three.
+- A whole record isn't rescued from a damaged line. If a logger is cut off partway through a record and writes its next one on the same line, both are left out, and the line is reported.
+
+Under a plan:
+- A field's stages may touch or leave time between them, but can't overlap. The first line that's malformed, doesn't end after it starts, or overlaps an earlier line's stage is reported as `FILE:LINE:`, with no report and exit code 2.
+- The plan is read before the traces, so a refused plan is the only thing reported.
+- `--plan` can't go with `--limit` or `--max-dry`, and takes a file, not `-`. A plan has no comments, and may be empty.
+- Each minute of a stage is judged by that stage's limit. Time outside the field's records is a gap, and an end of the records doesn't in itself leave the answer open.
+- A spell carries on into the next stage if the two touch. Time in no stage isn't judged, and ends a spell.
+- A stage's spells are those that reach into it. Each counts from its own beginning to its end or the stage's, whichever comes first. So a stage can be NO though its last spell grows too long in the next.
+- A stage is YES if a measured spell exceeds its MAX-DRY, OPEN if one would were all gaps dry, and otherwise NO.
+- A field is YES if any stage is, and NO only if all are. The summary lists YES, OPEN, NO and then unplanned fields, each by name.
+- A planned field with no intact record is printed with just its stages.
+
+The rest:
 - A field's period runs from its earliest intact record to the end of its latest, counting gates and missing readings.
-- Nothing in a damaged record is trusted, not even its field or its time. So after any damage, every NO warns that a spell could lie outside the period.
-- Water that's exactly at the limit isn't drier than it, and a spell of exactly `--max-dry` isn't too long.
+- Nothing in a damaged record is trusted, not even its field or its time. So after any damage, every NO under `--limit` warns that a spell could lie outside the period. A stage's NO doesn't, since the lost time is a gap there.
+- Water that's exactly at the limit isn't drier than it, and a spell of exactly `--max-dry` or MAX-DRY isn't too long.
 - `--limit` and `--max-dry` go together, and have no defaults. A positive limit is above the surface, and the report says so.
 - Under a YES, only the measured spells are listed, and not other times that gaps leave open.
 - A `?` doesn't dispute a value that another record gives for the same time.
