@@ -8,6 +8,9 @@ import ./timeline { Stretch }
 // The water may stay lower than `depth` for up to `max_dry` at a time.
 pub data Limit { depth: Depth, max_dry: Duration }
 
+// A part of a crop's growth, which has its own limit.
+pub data Stage { name: Text, period: Period, limit: Limit }
+
 // Which side of the limit the water is on.
 type Moisture = dry | wet
 

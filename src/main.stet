@@ -3,6 +3,7 @@ import io
 import printf
 import ./dryness { Limit }
 import ./farm { Farm }
+import ./period { WholeMinutes }
 import ./record
 import ./report
 import ./sample { Depth, Position }
@@ -15,9 +16,6 @@ data Options {
 } where (limit is none) == (max_dry is none), "--limit and --max-dry have to be given together"
 
 type Traces = List<cli.FileOrDash> where it.size > 0
-
-type WholeMinutes = Duration
-  where it >= 0s and it.round_down(1m) == it, "has to be 0 or more whole minutes"
 
 Options is cli.Cli { traces as "TRACE", limit as "--limit MM" }
 

@@ -2,6 +2,9 @@
 // UTC, and is printed just as it was written.
 import time
 
+pub type WholeMinutes = Duration
+  where it >= 0s and it.round_down(1m) == it, "has to be 0 or more whole minutes"
+
 // Includes `start`, but not `end`.
 pub data Period { start: Moment, end: Moment } where start < end
 

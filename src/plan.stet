@@ -1,0 +1,78 @@
+// Reads a grower's plan, which gives each field's stages. README.md describes the format.
+import cli
+import sorted { SortedMap }
+import ./dryness { Limit, Stage }
+import ./period { Period, WholeMinutes, parse_time }
+
+pub table Fault    | reason: Str {
+  not_text         | "it isn't printable UTF-8 text"
+  wrong_part_count | "it doesn't have the six parts FIELD STAGE START END LIMIT MAX-DRY"
+  bad_start        | "its START isn't a time such as 2026-06-01T06:30"
+  bad_end          | "its END isn't a time such as 2026-06-01T06:30"
+  bad_limit        | "its LIMIT isn't a whole number of millimeters, such as -150"
+  bad_max_dry      | "its MAX-DRY isn't 0 or more whole minutes, such as 36h or 2d"
+  ends_too_early   | "its END isn't after its START"
+  overlaps         | "it overlaps a stage of the same field on an earlier line"
+}
+
+pub type Plan { fields: Map<Text, Schedule> }
+
+pub fn Plan.new() -> Plan { Plan { fields: Map() } }
+
+pub fn Plan.field_names(self) -> List<Text> { @fields.keys() }
+
+// Returns the field's stages in order of time, which are none if it isn't in the plan.
+pub fn Plan.stages_of(self, field: Str) -> List<Stage> {
+  if @fields.get(field) is some(schedule) { schedule.by_end.values() } else { [] }
+}
+
+// Fails with a Fault if the line is neither blank nor a stage that fits beside the others.
+pub fn Plan.add_line(edit self, line: [u8]) {
+  if line.trim().is_empty() { return }
+  entry = parse(line)
+  @fields.get_or_insert(entry.field, Schedule { by_end: SortedMap.new() }).add(entry.stage)
+}
+
+// One field's stages.
+type Schedule { by_end: SortedMap<Moment, Stage> }
+
+fn Schedule.add(edit self, take stage: Stage) {
+  // Of the stages that end after this one starts, the first is the one that begins earliest.
+  var later = @by_end.iter().greater_than(stage.period.start)
+  if later.next() is some(next) and next.value.period.start < stage.period.end {
+    fail Fault.overlaps
+  }
+
+  _ = @by_end.put(stage.period.end, stage)
+}
+
+data Entry { field: Text, stage: Stage }
+
+fn parse(line: [u8]) -> Entry {
+  text = line.trim_end().utf8() else fail Fault.not_text
+  if text.chars.any(char => char.is_unsafe_to_print()) { fail Fault.not_text }
+  parse_words(text.words().list())
+}
+
+fn parse_words(words: [Str]) -> Entry {
+  [field, name, start_word, end_word, depth_word, max_dry_word] =
+    words else fail Fault.wrong_part_count
+  start = parse_time(start_word) else fail Fault.bad_start
+  end = parse_time(end_word) else fail Fault.bad_end
+  depth = depth_word.to_int() else fail Fault.bad_limit
+  max_dry = parse_max_dry(max_dry_word) else fail Fault.bad_max_dry
+  if end <= start { fail Fault.ends_too_early }
+  stage = Stage { name, period: Period { start, end }, limit: Limit { depth, max_dry } }
+  Entry { field, stage }
+}
+
+data MaxDryOption { max_dry: WholeMinutes }
+
+MaxDryOption is cli.Cli
+
+// Reads the word as the command line does. `time.parse_duration` would accept more, since it
+// rounds.
+fn parse_max_dry(word: Str) -> Duration? {
+  option = cli.parse<MaxDryOption>("paddy", ["--max-dry={word}"]) catch _ { return none }
+  option.max_dry
+}
