@@ -16,9 +16,7 @@ pub fn Period.length(self) -> Duration {
 
 pub spec fn Period.includes(self, moment: Moment) -> Bool { @start <= moment < @end }
 
-pub spec fn Period.overlaps(self, other: Period) -> Bool {
-  @start < other.end and other.start < @end
-}
+pub fn Period.overlaps(self, other: Period) -> Bool { @start < other.end and other.start < @end }
 
 pub fn Period.covers(self, other: Period) -> Bool { @start <= other.start and other.end <= @end }
 
@@ -27,6 +25,13 @@ pub fn Period.until(self, cutoff: Moment) -> Period {
   require @start < cutoff
 
   Period { start: @start, end: min(@end, cutoff) }
+}
+
+// Returns the time that's in both.
+pub fn Period.shared_with(self, other: Period) -> Period {
+  require @overlaps(other)
+
+  Period { start: max(@start, other.start), end: min(@end, other.end) }
 }
 
 // Returns the shortest period that includes both.
