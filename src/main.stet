@@ -4,22 +4,42 @@ import printf
 import ./dryness { Limit }
 import ./farm { Farm }
 import ./period { WholeMinutes }
+import ./plan { Plan }
 import ./record
 import ./report
 import ./sample { Depth, Position }
 
 // Prints each paddy field's timeline of water and gates.
 data Options {
-  traces: Traces,          // the traces to read, or - for standard input
-  limit: Depth?,           // the lowest safe depth in mm, such as -150 for 150 mm below the surface
+  traces: Traces,  // the traces to read, or - for standard input
+  limit: Depth?,  // the lowest safe depth in mm, such as -150 for 150 mm below the surface
   max_dry: WholeMinutes?,  // how long the water may stay below that, such as 36h or 2d
-} where (limit is none) == (max_dry is none), "--limit and --max-dry have to be given together"
+  plan: cli.File?,  // a plan that gives each growth stage its own limit, in place of those two
+}
+  where plan is none or (limit is none and max_dry is none),
+    "--plan can't be given with --limit or --max-dry",
+    (limit is none) == (max_dry is none), "--limit and --max-dry have to be given together"
 
 type Traces = List<cli.FileOrDash> where it.size > 0
 
 Options is cli.Cli { traces as "TRACE", limit as "--limit MM" }
 
 fn Options.dry_limit(self) -> Limit? { Limit { depth: try @limit, max_dry: try @max_dry } }
+
+type BadLine { file: Text, number: Int, fault: plan.Fault }
+
+// Stops at the first line that's refused.
+fn read_plan(file: cli.File) -> Plan {
+  var stages = Plan.new(), number = 0
+  io.reader(file.path()).each_line(line => {
+    number += 1
+    stages.add_line(line) catch fault {
+      fail BadLine { file: printf.replace_control_chars(file.text()), number, fault }
+    }
+  })
+
+  stages
+}
 
 // Reports each damaged record on standard error, and carries on with the next line.
 fn read_traces(traces: [cli.FileOrDash], names: [Text]) -> Farm {
@@ -39,9 +59,23 @@ fn read_traces(traces: [cli.FileOrDash], names: [Text]) -> Farm {
 
 fn main() -> u8 {
   options = cli.read<Options>("paddy") catch e { return cli.report(e) }
+  crop_plan = options.plan.map(file => read_plan(file)) catch e {
+    match e {
+      BadLine(bad) => io.print_error("{bad.file}:{bad.number}: bad stage: {bad.fault.reason}")
+      io.Error(reason) => return io.report(2, "paddy: {reason}")
+    }
+
+    return 2
+  }
+
   names = options.traces.map(file => printf.replace_control_chars(file.text()))
   farm = read_traces(options.traces, names) catch e { return io.report(2, "paddy: {e}") }
-  io.with_stdout(add => add(report.text(farm, options.dry_limit(), names))) catch e {
+  output = match crop_plan {
+    some(given) => report.text_under_plan(farm, given, names)
+    none => report.text(farm, options.dry_limit(), names)
+  }
+
+  io.with_stdout(add => add(output)) catch e {
     return io.report(3, "paddy: the output is incomplete: {e}")
   }
 

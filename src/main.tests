@@ -274,6 +274,78 @@ test "a limit needs a depth, and a time in whole minutes" with scenarios {
   })
 }
 
+// Runs the command on these records, under a plan with these lines.
+fn run_plan(bodies: [Str], stages: [Str]) -> CommandResult {
+  write_file("t.trace", trace_of(bodies))
+  write_file("crop.plan", stages.join("\n"))
+  run_command("t.trace --plan crop.plan")
+}
+
+test "each stage is answered after its field's timelines, even with no records" with scenarios {
+  stages = [
+    "b late 2026-06-01T02:00 2026-06-01T03:00 0 1h\r",
+    "b early 2026-06-01T00:00 2026-06-01T02:00 -150 1h\r",
+    "a only 2026-06-01T00:00 2026-06-01T02:00 10 1h",
+  ]
+  stdout = """
+    Field a, no records
+      Stage only, 2026-06-01 00:00 to 2026-06-01 02:00
+      Drier than 10 mm (above the surface) for over 1h? OPEN
+        2026-06-01 00:00 to 2026-06-01 02:00          2h  can't tell   0m measured dry, 2h in gaps
+
+    Field b, 2026-06-01 01:00 to 2026-06-01 04:00
+      Water
+        2026-06-01 01:00 to 2026-06-01 04:00          3h  underground  between -200 and -5 mm
+      Stage early, 2026-06-01 00:00 to 2026-06-01 02:00
+      Drier than -150 mm (below the surface) for over 1h? OPEN
+        2026-06-01 00:00 to 2026-06-01 02:00          2h  can't tell   1h measured dry, 1h in gaps
+      Stage late, 2026-06-01 02:00 to 2026-06-01 03:00
+      Drier than 0 mm (at the surface) for over 1h? YES
+        2026-06-01 01:00 to 2026-06-01 03:00          2h  too dry      all measured
+
+    """
+  with_tool(() => {
+    expect run_plan(["D b 2026-06-01T01:00 60 -200 -5 -5"], stages) == CommandResult { stdout }
+  })
+}
+
+test "only a plan's first bad line is reported, and there's no report" with scenarios {
+  stages = [
+    "a late 2026-06-10T00:00 2026-06-20T00:00 0 6h",
+    "b early 2026-06-01T00:00 2026-06-15T00:00 -150 2d",
+    "",
+    "a early 2026-06-01T00:00 2026-06-10T00:01 -150 2d",
+    "malformed",
+  ]
+  with_tool(() => {
+    expect run_plan(["D a 2026-06-01T00:00 60 5 5", "damaged"], stages) == CommandResult {
+      exit_code: 2,
+      stderr: "crop.plan:4: bad stage: it overlaps a stage of the same field on an earlier line\n",
+    }
+
+    expect run_plan([], ["a s 2026-06-01T00:00 2026-06-01T00:00 0 6h"]) == CommandResult {
+      exit_code: 2,
+      stderr: "crop.plan:1: bad stage: its END isn't after its START\n",
+    }
+  })
+}
+
+test "a plan that can't be read stops the report" with scenarios {
+  with_tool(() => {
+    expect run_command("- --plan x", input: trace_of(["D a 2026-06-01T00:00 60 1"]))
+      == CommandResult { exit_code: 2, stderr: "paddy: \"x\": no such file or folder\n" }
+  })
+}
+
+test "a plan can't be given with a limit, or with half of one" with scenarios {
+  options = each("--limit -150 --max-dry 2d", "--limit -150", "--max-dry 2d")
+  stderr = "paddy: --plan can't be given with --limit or --max-dry (see --help)\n"
+  with_tool(() => {
+    write_file("crop.plan", "a early 2026-06-01T00:00 2026-06-10T00:00 -150 2d\n")
+    expect run_command("- --plan crop.plan {options}") == CommandResult { exit_code: 2, stderr }
+  })
+}
+
 const three_fields: [u8] = embed "../samples/three-fields.trace"
 const damaged: [u8] = embed "../samples/damaged.trace"
 

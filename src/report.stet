@@ -1,12 +1,24 @@
 // Writes the text that a grower reads.
+import ./assessment { Assessment }
 import ./dryness { Doubt, Limit, Verdict }
 import ./farm { Farm }
 import ./period { Period, length_text }
+import ./plan { Plan }
 import ./sample { Depth, GateState }
 import ./timeline { State, Stretch, Witness }
 
 pub fn text(farm: Farm, limit: Limit?, trace_names: [Text]) -> Text {
-  var parts = farm.fields.keys().sorted().map(name => field_text(farm, name, limit, trace_names))
+  parts = farm.fields.keys().sorted().map(name => field_text(farm, name, limit, trace_names))
+  whole_text(parts, farm)
+}
+
+pub fn text_under_plan(farm: Farm, plan: Plan, trace_names: [Text]) -> Text {
+  assessments = assessment.assess(farm, plan)
+  parts = assessments.map(assessed => assessed_text(farm, assessed, trace_names))
+  whole_text(parts, farm)
+}
+
+fn whole_text(take parts: List<Text>, farm: Farm) -> Text {
   if parts.is_empty() { parts.push("There are no readable records.\n") }
   if farm.damaged_count > 0 {
     records = farm.damaged_count.with_noun("damaged record", "damaged records")
@@ -34,6 +46,21 @@ fn field_text(farm: Farm, name: Str, limit: Limit?, trace_names: [Text]) -> Text
     if verdict is :within_limit(_) and farm.damaged_count > 0 {
       output += "    That covers only {whole}. A damaged record may hide a spell outside it.\n"
     }
+  }
+
+  output
+}
+
+fn assessed_text(farm: Farm, assessed: Assessment, trace_names: [Text]) -> Text {
+  var output = if farm.fields.has(assessed.field) {
+    field_text(farm, assessed.field, none, trace_names)
+  } else {
+    "Field {assessed.field}, no records\n"
+  }
+
+  for finding in assessed.findings {
+    output += section("Stage {finding.stage.name}, {finding.stage.period}", [])
+    output += verdict_text(finding.verdict, finding.stage.limit)
   }
 
   output

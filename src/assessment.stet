@@ -1,0 +1,18 @@
+// Judges a whole farm under a plan.
+import ./dryness { Finding }
+import ./farm { Farm }
+import ./plan { Plan }
+
+// A field that isn't in the plan has no findings.
+pub data Assessment { field: Text, findings: List<Finding> }
+
+// Covers each field that's in the plan or has a record, in order of name.
+pub fn assess(farm: Farm, plan: Plan) -> List<Assessment> {
+  names = farm.fields.keys() + plan.field_names().filter(name => not farm.fields.has(name))
+  names.sorted().map(name => assess_field(farm, plan, name))
+}
+
+fn assess_field(farm: Farm, plan: Plan, name: Str) -> Assessment {
+  readings = if farm.fields.get(name) is some(found) { found.depths[..] } else { [] }
+  Assessment { field: name, findings: dryness.judge_stages(readings, plan.stages_of(name)) }
+}
