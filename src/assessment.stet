@@ -16,3 +16,12 @@ fn assess_field(farm: Farm, plan: Plan, name: Str) -> Assessment {
   readings = if farm.fields.get(name) is some(found) { found.depths[..] } else { [] }
   Assessment { field: name, findings: dryness.judge_stages(readings, plan.stages_of(name)) }
 }
+
+// These are in the summary's order.
+pub type Answer = yes | open | no | not_in_plan
+
+pub fn Assessment.answer(self) -> Answer {
+  if @findings.is_empty() { return :not_in_plan }
+  if @findings.any(finding => finding.verdict is :too_long(_)) { return :yes }
+  if @findings.any(finding => finding.verdict is :open(_)) { :open } else { :no }
+}

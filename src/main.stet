@@ -11,10 +11,10 @@ import ./sample { Depth, Position }
 
 // Prints each paddy field's timeline of water and gates.
 data Options {
-  traces: Traces,  // the traces to read, or - for standard input
-  limit: Depth?,  // the lowest safe depth in mm, such as -150 for 150 mm below the surface
+  traces: Traces,          // the traces to read, or - for standard input
+  limit: Depth?,           // the lowest safe depth in mm, such as -150 for 150 mm below the surface
   max_dry: WholeMinutes?,  // how long the water may stay below that, such as 36h or 2d
-  plan: cli.File?,  // a plan that gives each growth stage its own limit, in place of those two
+  plan: cli.File?,         // gives each growth stage its own limit, in place of those two
 }
   where plan is none or (limit is none and max_dry is none),
     "--plan can't be given with --limit or --max-dry",

@@ -303,9 +303,65 @@ test "each stage is answered after its field's timelines, even with no records" 
       Drier than 0 mm (at the surface) for over 1h? YES
         2026-06-01 01:00 to 2026-06-01 03:00          2h  too dry      all measured
 
+    Too dry under the plan?
+      b: YES in late; OPEN in early
+      a: OPEN in only
+
     """
   with_tool(() => {
     expect run_plan(["D b 2026-06-01T01:00 60 -200 -5 -5"], stages) == CommandResult { stdout }
+  })
+}
+
+test "the summary is in order of answer and then of name, with stages in order" with scenarios {
+  bodies = ["z", "Z", "n", "y", "x"].map(field => "D {field} 2026-06-01T00:00 60 -9 ? -9")
+  stages = [
+    "y b 2026-06-01T02:00 2026-06-01T03:00 0 0m",
+    "y a 2026-06-01T01:00 2026-06-01T02:00 0 0m",
+    "y c 2026-06-01T00:00 2026-06-01T01:00 0 0m",
+    "x twice 2026-06-01T00:00 2026-06-01T01:00 0 0m",
+    "x twice 2026-06-01T02:00 2026-06-01T03:00 0 0m",
+    "n wet 2026-06-01T00:00 2026-06-01T03:00 -9 1h",
+    "o fine 2026-06-01T00:00 2026-06-01T01:00 0 1h",
+    "o lost 2026-06-01T01:00 2026-06-01T02:00 0 1h",
+    "m short 2026-06-01T00:00 2026-06-01T01:00 0 1h",
+  ]
+  with_tool(() => {
+    expect run_plan(bodies.map(body => body[..]), stages).stdout
+        .cut_text("\n\nToo dry under the plan?\n").1
+      == """
+          x: YES in twice, twice
+          y: YES in c, b; OPEN in a
+          o: OPEN in lost
+          m: NO
+          n: NO
+          Z: not in the plan
+          z: not in the plan
+
+        """
+  })
+}
+
+test "there are said to be no readable records only if there's no field to print" with scenarios {
+  with_tool(() => {
+    expect run_plan([], []) == CommandResult { stdout: "There are no readable records.\n" }
+    expect run_plan(["damaged"], [""]).stdout == """
+      There are no readable records.
+
+      Left out: 1 damaged record, which may be about fields or times not shown here.
+
+      """
+    expect run_plan([], ["a s 2026-06-01T00:00 2026-06-01T01:00 0 1h"]).stdout == """
+      Field a, no records
+        Stage s, 2026-06-01 00:00 to 2026-06-01 01:00
+        Drier than 0 mm (at the surface) for over 1h? NO, it was never measured that dry
+
+      Too dry under the plan?
+        a: NO
+
+      """
+    expect run_plan(["G a 2026-06-01T00:00 inlet o60"], []).stdout
+      .ends_with("1h  open\n\nToo dry under the plan?\n  a: not in the plan\n")
   })
 }
 

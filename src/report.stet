@@ -14,7 +14,8 @@ pub fn text(farm: Farm, limit: Limit?, trace_names: [Text]) -> Text {
 
 pub fn text_under_plan(farm: Farm, plan: Plan, trace_names: [Text]) -> Text {
   assessments = assessment.assess(farm, plan)
-  parts = assessments.map(assessed => assessed_text(farm, assessed, trace_names))
+  var parts = assessments.map(assessed => assessed_text(farm, assessed, trace_names))
+  if not assessments.is_empty() { parts.push(summary_text(assessments)) }
   whole_text(parts, farm)
 }
 
@@ -64,6 +65,35 @@ fn assessed_text(farm: Farm, assessed: Assessment, trace_names: [Text]) -> Text 
   }
 
   output
+}
+
+// The sort is stable, so fields with the same answer stay in order of name.
+fn summary_text(assessments: [Assessment]) -> Text {
+  var output = "Too dry under the plan?\n"
+  for assessed in assessments.sorted_by(each => Int(each.answer())) {
+    output += "  {assessed.field}: {answer_text(assessed)}\n"
+  }
+
+  output
+}
+
+fn answer_text(assessed: Assessment) -> Text {
+  too_dry = stage_names(assessed, verdict => verdict is :too_long(_))
+  in_doubt = stage_names(assessed, verdict => verdict is :open(_))
+  match assessed.answer() {
+    :yes if in_doubt.is_empty() => "YES in {too_dry}"
+    :yes => "YES in {too_dry}; OPEN in {in_doubt}"
+    :open => "OPEN in {in_doubt}"
+    :no => "NO"
+    :not_in_plan => "not in the plan"
+  }
+}
+
+fn stage_names(assessed: Assessment, is_wanted: fn(Verdict) -> Bool) -> Text {
+  assessed.findings
+    .filter(finding => is_wanted(finding.verdict))
+    .map(finding => finding.stage.name)
+    .join(", ")
 }
 
 data Row { period: Period, label: Text, detail: Text = "" }
