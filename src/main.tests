@@ -657,3 +657,17 @@ test "the command prints the model's report, and where each damaged record is" (
     expect outcome.exit_code == if places.is_empty() { 0 } else { 1 }
   })
 }
+
+test "the command prints the model's report under a plan" (
+  records: model.Records,
+  crops: model.Crops,
+) with scenarios {
+  with_tool(() => {
+    for trace, name in model.trace_names { write_file(name, model.trace_text(records, trace)) }
+    write_file("plan", model.plan_text(crops))
+    outcome = run_command("one two --plan plan")
+    expect model.with_disputes_checked(outcome.stdout, records)
+      == model.expected_plan_report(records, crops)
+    expect outcome.exit_code == if model.damaged_places(records).is_empty() { 0 } else { 1 }
+  })
+}

@@ -213,10 +213,14 @@ fn doubt_rows(water: [Slot], question: Question) -> List<Text> {
   })
 }
 
+fn Question.text(self) -> Text {
+  side = ["below", "at", "above"][@depth.sign() + 1]
+  "Drier than {@depth} mm ({side} the surface) for over {minutes_text(@minutes())}?"
+}
+
 // `warning` is what follows a NO.
 fn answer_lines(water: [Slot], question: Question, warning: [Text]) -> List<Text> {
-  side = ["below", "at", "above"][question.depth.sign() + 1]
-  asked = "Drier than {question.depth} mm ({side} the surface) for over {minutes_text(question.minutes())}?"
+  asked = question.text()
   spells = water.split_where(slot => not question.is_dry(slot))
   too_dry = spells
     .filter(spell => question.is_too_long(spell))
@@ -234,36 +238,49 @@ fn answer_lines(water: [Slot], question: Question, warning: [Text]) -> List<Text
   ["{asked} NO, the longest measured spell was {slots_text(longest)}"] + warning
 }
 
+// The first slot of a field's period, and the one after its last.
+fn span_of(facts: [Fact]) -> (Int, Int)? {
+  numbers = facts.map(fact => fact.slot)
+  (try numbers.min(), (try numbers.max()) + 1)
+}
+
+fn field_lines(field: Str, facts: [Fact], start: Int, end: Int) -> List<Text> {
+  var lines: List<Text> = ["Field {field}, {time_text(start)} to {time_text(end)}", "Water"]
+  lines += timeline_rows(slots_of(facts, none, start, end))
+  for gate in gate_names {
+    if not facts.any(fact => fact.gate == gate) { continue }
+    lines.push("Gate {gate}")
+    lines += timeline_rows(slots_of(facts, gate, start, end))
+  }
+
+  lines
+}
+
 pub fn expected_report(records: [Logged], question: Question?) -> List<Text> {
   all_facts = facts_in(records)
-  damaged_count = records.count(logged => logged.flaw is not none)
   var parts = List<List<Text>>()
   for field in field_names {
     facts = all_facts.filter(fact => fact.field == field)
-    numbers = facts.map(fact => fact.slot)
-    (some(start), some(last)) = (numbers.min(), numbers.max()) else continue
-    period = "{time_text(start)} to {time_text(last + 1)}"
-    water = slots_of(facts, none, start, last + 1)
-    var lines: List<Text> = ["Field {field}, {period}", "Water"]
-    lines += timeline_rows(water)
-    for gate in gate_names {
-      if not facts.any(fact => fact.gate == gate) { continue }
-      lines.push("Gate {gate}")
-      lines += timeline_rows(slots_of(facts, gate, start, last + 1))
-    }
-
+    (start, end) = span_of(facts) else continue
+    var lines = field_lines(field, facts, start, end)
     if question is some(asked) {
       var warning = List<Text>()
-      if damaged_count > 0 {
+      if records.any(logged => logged.flaw is not none) {
+        period = "{time_text(start)} to {time_text(end)}"
         warning.push("That covers only {period}. A damaged record may hide a spell outside it.")
       }
 
-      lines += answer_lines(water, asked, warning)
+      lines += answer_lines(slots_of(facts, none, start, end), asked, warning)
     }
 
     parts.push(lines)
   }
 
+  whole_report(parts, records)
+}
+
+fn whole_report(take parts: List<List<Text>>, records: [Logged]) -> List<Text> {
+  damaged_count = records.count(logged => logged.flaw is not none)
   if parts.is_empty() { parts.push(["There are no readable records."]) }
   if damaged_count > 0 {
     noun = if damaged_count == 1 { "record" } else { "records" }
@@ -273,6 +290,126 @@ pub fn expected_report(records: [Logged], question: Question?) -> List<Text> {
   }
 
   parts.join([""])
+}
+
+// These are in byte order, and no record is about the middle one.
+const planned_names: List<Text> = ["West", "dry", "east"]
+
+type StageSlots = Int where 1 <= it <= 6
+
+// A stage follows the one before it, at once or after a slot.
+data Growth { name: OneOfTwo, pause: OneOfTwo, slots: StageSlots, question: Question }
+
+type Growths = List<Growth> where it.size <= 5
+
+pub data Crops { fields: [Growths; 3], is_listed_backward: Bool }
+
+data Stage { name: Text, start: Int, end: Int, question: Question }
+
+fn Crops.stages_of(self, field: Int) -> List<Stage> {
+  var stages = List<Stage>()
+  for growth in @fields[field] {
+    start = (stages.last()?.end else 0) + growth.pause
+    name = ["tillering", "flowering"][growth.name]
+    stages.push(Stage { name, start, end: start + growth.slots, question: growth.question })
+  }
+
+  stages
+}
+
+pub fn plan_text(crops: Crops) -> Text {
+  var lines = List<Text>()
+  for at, field in planned_names {
+    for stage in crops.stages_of(at) {
+      times = [stage.start, stage.end].map(slot => time_text(slot).replace(" ", "T")).join(" ")
+      lines.push(
+        "{field} {stage.name} {times} {stage.question.depth} {stage.question.minutes()}m\n"
+      )
+    }
+  }
+
+  if crops.is_listed_backward { lines.reverse() }
+  lines.join("")
+}
+
+type Judged = dry | wet | gap | in_no_stage
+
+fn judged(slot: Slot, stages: [Stage]) -> Judged {
+  stage = stages.first_where(each => each.start <= slot.number < each.end) else return :in_no_stage
+  if stage.question.is_dry(slot) { :dry } else if stage.question.is_wet(slot) { :wet } else { :gap }
+}
+
+// Returns the answer's word, and the lines that give it.
+fn stage_answer(facts: [Fact], stages: [Stage], stage: Stage) -> (Text, List<Text>) {
+  question = stage.question
+  so_far = slots_of(facts, none, 0, stage.end)
+  spells = so_far
+    .split_where(slot => judged(slot, stages) != :dry)
+    .filter(spell => spell.any(slot => slot.number >= stage.start))
+  too_dry = spells
+    .filter(spell => question.is_too_long(spell))
+    .map(spell => row(spell[0].number, spell.size, "too dry all measured"))
+  if not too_dry.is_empty() { return ("YES", ["{question.text()} YES"] + too_dry) }
+
+  doubts = so_far
+    .split_where(slot => judged(slot, stages) is :wet | :in_no_stage)
+    .filter(run => run.any(slot => slot.number >= stage.start) and question.is_too_long(run))
+    .map(run => {
+      gap_count = run.count(slot => judged(slot, stages) == :gap)
+      totals = "{slots_text(run.size - gap_count)} measured dry, {slots_text(gap_count)} in gaps"
+      row(run[0].number, run.size, "can't tell {totals}")
+    })
+
+  if not doubts.is_empty() { return ("OPEN", ["{question.text()} OPEN"] + doubts) }
+
+  reason = match spells.map(spell => spell.size).max() {
+    some(longest) => "the longest measured spell was {slots_text(longest)}"
+    none => "it was never measured that dry"
+  }
+
+  ("NO", ["{question.text()} NO, {reason}"])
+}
+
+// Each answer is a word and its stage's name.
+fn summary_of(answers: [(Text, Text)]) -> Text {
+  if answers.is_empty() { return "not in the plan" }
+  var lists = List<Text>()
+  for word in ["YES", "OPEN"] {
+    names = answers.filter(answer => answer.0 == word).map(answer => answer.1)
+    if not names.is_empty() { lists.push("{word} in {names.join(", ")}") }
+  }
+
+  if lists.is_empty() { "NO" } else { lists.join("; ") }
+}
+
+pub fn expected_plan_report(records: [Logged], crops: Crops) -> List<Text> {
+  all_facts = facts_in(records)
+  var parts = List<List<Text>>(), summaries = List<Text>()
+  for at, field in planned_names {
+    facts = all_facts.filter(fact => fact.field == field)
+    stages = crops.stages_of(at)
+    if facts.is_empty() and stages.is_empty() { continue }
+    var lines: List<Text> = match span_of(facts) {
+      some((start, end)) => field_lines(field, facts, start, end)
+      none => ["Field {field}, no records"]
+    }
+
+    var answers = List<(Text, Text)>()
+    for stage in stages {
+      (word, answer) = stage_answer(facts, stages, stage)
+      lines += ["Stage {stage.name}, {time_text(stage.start)} to {time_text(stage.end)}"] + answer
+      answers.push((word, stage.name))
+    }
+
+    parts.push(lines)
+    summaries.push("{field}: {summary_of(answers)}")
+  }
+
+  ranked = [": YES", ": OPEN", ": NO", ": not"].flat_map(
+    answer => summaries.filter(summary => summary.contains(answer))
+  )
+  if not parts.is_empty() { parts.push(["Too dry under the plan?"] + ranked) }
+  whole_report(parts, records)
 }
 
 fn slot_at(date: Str, clock: Str) -> Int {

@@ -77,3 +77,11 @@ test "the whole report is the model's, for several fields, steps and gates" (
   printed = text(farm_of(records), limit, model.trace_names)
   expect model.with_disputes_checked(printed, records) == model.expected_report(records, question)
 }
+
+test "the whole report under a plan is the model's" (drawn: model.Records, crops: model.Crops) {
+  records = if each(false, true) { model.crowded(drawn) } else { drawn }
+  var drawn_plan = Plan.new()
+  for line in model.plan_text(crops).lines() { drawn_plan.add_line(line) }
+  printed = text_under_plan(farm_of(records), drawn_plan, model.trace_names)
+  expect model.with_disputes_checked(printed, records) == model.expected_plan_report(records, crops)
+}
