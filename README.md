@@ -1,6 +1,6 @@
 # Paddy gate trace reader
 
-Reads water-depth and gate traces from rice paddies. For each field it prints when it was flooded, when the water was underground, when nothing is known, and how the gates stood. Given a grower's limit, it also says whether the field stayed too dry for too long.
+Reads water-depth and gate traces from rice paddies. For each field it prints when it was flooded, when the water was underground, when nothing is known, and how the gates stood. Given a grower's limit, or a plan with a limit for each growth stage, it also says whether the field stayed too dry for too long.
 
 ## Running it
 
@@ -36,7 +36,38 @@ A damaged record is reported on standard error by file and line, and is left out
 
     samples/damaged.trace:3: damaged record: its checksum doesn't match
 
-The exit code is 1 if a record was damaged, 2 for a wrong option or a trace that can't be read, 3 if the output couldn't be written, and otherwise 0. If the output's reader stops early, as `head` does, the command ends quietly by SIGPIPE, which a shell shows as 141.
+The exit code is 1 if a record was damaged, 2 for a wrong option, a plan that's refused or a file that can't be read, 3 if the output couldn't be written, and otherwise 0. If the output's reader stops early, as `head` does, the command ends quietly by SIGPIPE, which a shell shows as 141.
+
+## A limit for each growth stage
+
+    tmp/main samples/three-fields.trace --plan samples/three-fields.plan
+
+`--plan` takes the place of `--limit` and `--max-dry`. Each line of a plan is `FIELD STAGE START END LIMIT MAX-DRY`, written as in a trace but with no checksum:
+
+    north tillering 2026-06-01T00:00 2026-06-04T00:00 -150 2d
+    north flowering 2026-06-04T00:00 2026-06-06T00:00 0 6h
+
+A stage runs from START up to END. Lines may come in any order, and a stage's name may repeat. A field's stages may touch or leave time between them, but not overlap. The first bad line is reported by file and line, and no report is printed.
+
+Each stage is answered after its field's timelines:
+
+      Stage tillering, 2026-06-01 00:00 to 2026-06-04 00:00
+      Drier than -150 mm (below the surface) for over 2d? NO, the longest measured spell was 1d 18h
+      Stage flowering, 2026-06-04 00:00 to 2026-06-06 00:00
+      Drier than 0 mm (at the surface) for over 6h? YES
+        2026-06-02 06:00 to 2026-06-05 00:00      2d 18h  too dry      all measured
+
+- Each minute is judged by its own stage's limit, and time outside the field's records is a gap.
+- A spell carries on into the next stage if the two touch. Time in no stage, such as the drain for harvest, isn't judged, and ends a spell.
+- A stage's spells are those that reach into it. Each counts from its own beginning, even in an earlier stage, to its end or this stage's end, whichever comes first.
+- A stage is YES if a measured spell exceeds its MAX-DRY, OPEN if one would were all gaps dry, and otherwise NO.
+
+A summary follows the last field. It has every field that's in the plan or has an intact record, and a field is NO only if all of its stages are.
+
+    Too dry under the plan?
+      north: YES in flowering
+      west: OPEN in tillering
+      east: NO
 
 ## The trace format
 

@@ -22,7 +22,9 @@ data Options {
 
 type Traces = List<cli.FileOrDash> where it.size > 0
 
-Options is cli.Cli { traces as "TRACE", limit as "--limit MM" }
+Options is cli.Cli {
+  traces as "TRACE", limit as "--limit MM", plan as "--plan FILE"
+}
 
 fn Options.dry_limit(self) -> Limit? { Limit { depth: try @limit, max_dry: try @max_dry } }
 

@@ -630,6 +630,7 @@ test "a plan can't be given with a limit, or with half of one" with scenarios {
 
 const three_fields: [u8] = embed "../samples/three-fields.trace"
 const damaged: [u8] = embed "../samples/damaged.trace"
+const three_fields_plan: [u8] = embed "../samples/three-fields.plan"
 
 test "the sample traces show each answer, and three kinds of damage" with scenarios {
   with_tool(() => {
@@ -639,6 +640,15 @@ test "the sample traces show each answer, and three kinds of damage" with scenar
     expect outcome.stdout.lines().filter_map(line => line.cut_text("? ").1)
       == ["NO, the longest measured spell was 12h", "YES", "OPEN", "OPEN"]
     expect outcome.stderr.lines().map(line => line.cut(' ').0) == ["bad:3:", "bad:5:", "bad:7:"]
+  })
+}
+
+test "the sample plan shows each answer" with scenarios {
+  with_tool(() => {
+    write_file("trace", three_fields)
+    write_file("plan", three_fields_plan)
+    expect run_command("trace --plan plan").stdout
+      .ends_with("  north: YES in flowering\n  west: OPEN in tillering\n  east: NO\n")
   })
 }
 
