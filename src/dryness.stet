@@ -11,6 +11,12 @@ pub data Limit { depth: Depth, max_dry: Duration }
 // A part of a crop's growth, which has its own limit.
 pub data Stage { name: Text, period: Period, limit: Limit }
 
+pub spec fn are_in_sequence(stages: [Stage]) -> Bool {
+  every later in 0..stages.size {
+    every at in 0..later { stages[at].period.end <= stages[later].period.start }
+  }
+}
+
 // Which side of the limit the water is on.
 type Moisture = dry | wet
 
