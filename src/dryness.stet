@@ -1,5 +1,5 @@
 // Decides whether a field stayed drier than the grower's limit for too long.
-part stages, truth
+part stage_proof, stage_truth, stages, truth
 
 import ./period { Period }
 import ./sample { Depth, Sample }

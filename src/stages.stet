@@ -3,18 +3,39 @@ part of dryness
 
 pub data Finding { stage: Stage, verdict: Verdict }
 
-// The stages have to be in order of time, and mustn't overlap.
 pub fn judge_stages(readings: [Sample<Depth>], stages: [Stage]) -> List<Finding> {
+  proved require are_in_sequence(stages)
+
+  claim result.size == stages.size
+  claim every at, finding in result {
+    finding.stage == stages[at]
+      and Season { readings, stages }.decides(finding.verdict, stages[at])
+      and Season { readings, stages }.explains(finding.verdict, stages[at])
+  }
+
+  season: ProofOnly<Season> = proof_only(Season { readings, stages })
   var findings = List<Finding>(), window = Window.new(readings)
   var measured = List<Spell>(), possible = List<Spell>()
-  for stage in stages {
+  for at, stage in stages {
+    invariant findings.size == at and window.holds(readings)
+    invariant every done, finding in findings {
+      finding.stage == stages[done]
+        and season.decides(finding.verdict, stages[done])
+        and season.explains(finding.verdict, stages[done])
+    }
+
+    invariant at == stages.size or window.can_advance_to(stages[at].period.start)
+    invariant at == stages.size or season.lead_up_to(measured, stages[at].period.start, :measured)
+    invariant at == stages.size or season.lead_up_to(possible, stages[at].period.start, :possible)
+
     water = moisture_timeline(window.advance(stage.period), stage.period, stage.limit)
-    carry_on(edit measured, water, stage.period, :measured)
-    carry_on(edit possible, water, stage.period, :possible)
-    findings.push(Finding {
-      stage,
-      verdict: stage_verdict(measured, possible, stage.limit.max_dry),
-    })
+    prove follows_readings(water, readings, stage.limit)
+    proof stage_follows_season(season, water, at)
+    carry_on(edit measured, water, stage.period, :measured, season)
+    carry_on(edit possible, water, stage.period, :possible, season)
+    proof spells_lead_to_next_stage(season, measured, at, :measured)
+    proof spells_lead_to_next_stage(season, possible, at, :possible)
+    findings.push(Finding { stage, verdict: stage_verdict(measured, possible, stage, season) })
   }
 
   findings
@@ -27,13 +48,51 @@ type Window {
   current: List<Sample<Depth>> = [],  // those that have begun, and may not have ended
 }
 
+spec fn Window.holds(self, readings: [Sample<Depth>]) -> Bool {
+  (every reading in readings { @by_start.has(reading) })
+    and every reading in @by_start { readings.has(reading) }
+}
+
+spec fn Window.can_advance_to(self, start: Moment) -> Bool {
+  0 <= @begun_count <= @by_start.size
+    and (every later in 0..@by_start.size {
+      every at in 0..later { @by_start[at].period.start <= @by_start[later].period.start }
+    })
+    and (every reading in @current { @by_start.has(reading) and reading.period.start < start })
+    and every at in 0..@begun_count {
+      @by_start[at].period.end <= start or @current.has(@by_start[at])
+    }
+}
+
 fn Window.new(readings: [Sample<Depth>]) -> Window {
+  claim result.holds(readings) and every start: Moment { result.can_advance_to(start) }
+
   Window { by_start: readings.sorted_by(reading => reading.period.start) }
 }
 
 // Returns the readings, cut down to a period that's later than the last one.
 fn Window.advance(edit self, period: Period) -> List<Sample<Depth>> {
+  proved require @can_advance_to(period.start)
+
+  claim @by_start == old @by_start and @can_advance_to(period.end)
+  claim every reading in result { period.covers(reading.period) }
+  claim every moment: Moment, limit: Limit {
+    if period.includes(moment) {
+      has_dry_reading(result, moment, limit) == has_dry_reading(@by_start, moment, limit)
+        and has_wet_reading(result, moment, limit) == has_wet_reading(@by_start, moment, limit)
+    }
+  }
+
   while @by_start.get(@begun_count) is some(next) and next.period.start < period.end {
+    invariant 0 <= @begun_count <= @by_start.size
+    invariant every reading in @current {
+      @by_start.has(reading) and reading.period.start < period.end
+    }
+
+    invariant every at in 0..@begun_count {
+      @by_start[at].period.end <= period.start or @current.has(@by_start[at])
+    }
+
     @current.push(next)
     @begun_count += 1
   }
@@ -56,8 +115,27 @@ fn SpellKind.admits(self, stretch: Stretch<Moisture>) -> Bool {
 
 // Replaces the previous stage's spells with those that reach into this one. A spell only grows by
 // time that touches it, so it ends where there's time in no stage.
-fn carry_on(edit spells: List<Spell>, water: [Stretch<Moisture>], stage: Period, kind: SpellKind) {
-  for stretch in water {
+fn carry_on(
+  edit spells: List<Spell>,
+  water: [Stretch<Moisture>],
+  stage: Period,
+  kind: SpellKind,
+  season: ProofOnly<Season>,
+) {
+  proved require timeline.fills(water, stage.start, stage.end), season.agrees_with(water, kind)
+  proved require season.lead_up_to(spells, stage.start, kind)
+
+  claim season.are_stage_spells(spells, stage, kind) and season.lead_up_to(spells, stage.end, kind)
+
+  for at, stretch in water {
+    invariant season.lead_up_to(spells, reached(water, at, stage), kind)
+    invariant stage.start <= reached(water, at, stage)
+    invariant every moment: Moment {
+      if stage.start <= moment < reached(water, at, stage) and season.is_dry(moment, kind) {
+        any spell in spells { spell.period.includes(moment) }
+      }
+    }
+
     if not kind.admits(stretch) { continue }
     measured_dry = if is_dry(stretch) { stretch.period.length() } else { 0s }
     if edit spells.last() is some(last) and last.period.end == stretch.period.start {
@@ -71,7 +149,23 @@ fn carry_on(edit spells: List<Spell>, water: [Stretch<Moisture>], stage: Period,
   spells.retain(spell => spell.period.end > stage.start)
 }
 
-fn stage_verdict(measured: [Spell], possible: [Spell], max_dry: Duration) -> Verdict {
+fn stage_verdict(
+  measured: [Spell],
+  possible: [Spell],
+  stage: Stage,
+  season: ProofOnly<Season>,
+) -> Verdict {
+  proved require season.are_stage_spells(measured, stage.period, :measured)
+  proved require season.are_stage_spells(possible, stage.period, :possible)
+
+  claim season.decides(result, stage)
+  claim season.explains(result, stage)
+
+  proof spells_are_complete(season, measured, stage, :measured)
+  proof spells_are_complete(season, possible, stage, :possible)
+  proof measured_spells_are_possible(season, stage)
+
+  max_dry = stage.limit.max_dry
   long_spells = measured.filter(spell => spell.period.length() > max_dry)
   if not long_spells.is_empty() { return :too_long(long_spells.map(spell => spell.period)) }
 

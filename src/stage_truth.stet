@@ -1,0 +1,94 @@
+// What's claimed of a stage's answer, in terms that call none of the code that they check.
+part of dryness
+
+// All that a field is judged from.
+spec data Season { readings: List<Sample<Depth>>, stages: List<Stage> }
+
+// The moment is in a stage, and is dry enough by that stage's limit for this kind of spell.
+spec fn Season.is_dry(self, moment: Moment, kind: SpellKind) -> Bool {
+  opaque
+
+  any stage in @stages {
+    stage.period.includes(moment) and match kind {
+      :measured => is_measured_dry(@readings, moment, stage.limit)
+      :possible => not is_measured_wet(@readings, moment, stage.limit)
+    }
+  }
+}
+
+spec fn Season.is_dry_just_before(self, moment: Moment, kind: SpellKind) -> Bool {
+  moment - 1us < moment and @is_dry(moment - 1us, kind)
+}
+
+spec fn Season.is_dry_throughout(self, period: Period, kind: SpellKind) -> Bool {
+  every moment: Moment {
+    if period.includes(moment) { @is_dry(moment, kind) }
+  }
+}
+
+// The period runs from a spell's own beginning to its end or the cutoff, whichever comes first.
+spec fn Season.is_spell(self, period: Period, cutoff: Moment, kind: SpellKind) -> Bool {
+  @is_dry_throughout(period, kind)
+    and not @is_dry_just_before(period.start, kind)
+    and period.end <= cutoff
+    and (period.end == cutoff or not @is_dry(period.end, kind))
+}
+
+spec fn Season.is_stage_spell(self, period: Period, stage: Period, kind: SpellKind) -> Bool {
+  stage.start < period.end and @is_spell(period, stage.end, kind)
+}
+
+// Some dry time that ends within the stage lasts longer than the stage allows.
+spec fn Season.has_long_spell(self, stage: Stage, kind: SpellKind) -> Bool {
+  any spell: Period {
+    stage.period.start < spell.end <= stage.period.end
+      and spell.length() > stage.limit.max_dry
+      and @is_dry_throughout(spell, kind)
+  }
+}
+
+// These are the stage's spells that are longer than `over`, once each and in order.
+spec fn Season.lists(
+  self,
+  periods: [Period],
+  stage: Period,
+  over: Duration,
+  kind: SpellKind,
+) -> Bool {
+  is_in_order(periods)
+    and (every period in periods {
+      period.length() > over and @is_stage_spell(period, stage, kind)
+    })
+    and every period: Period {
+      if period.length() > over and @is_stage_spell(period, stage, kind) { periods.has(period) }
+    }
+}
+
+// One of the stage's measured spells lasts just this long and none lasts longer, or it's none and
+// no moment of the stage is measured dry.
+spec fn Season.is_longest(self, longest: Duration?, stage: Period) -> Bool {
+  length = longest else return every moment: Moment {
+    if stage.includes(moment) { not @is_dry(moment, :measured) }
+  }
+
+  (any period: Period {
+    @is_stage_spell(period, stage, :measured) and period.length() == length
+  })
+    and every period: Period {
+      if @is_stage_spell(period, stage, :measured) { period.length() <= length }
+    }
+}
+
+spec fn Season.decides(self, verdict: Verdict, stage: Stage) -> Bool {
+  (verdict is :too_long(_)) == @has_long_spell(stage, :measured)
+    and (verdict is :within_limit(_)) == not @has_long_spell(stage, :possible)
+}
+
+spec fn Season.explains(self, verdict: Verdict, stage: Stage) -> Bool {
+  max_dry = stage.limit.max_dry
+  match verdict {
+    :too_long(spells) => @lists(spells, stage.period, max_dry, :measured)
+    :open(doubts) => @lists(doubts.map(doubt => doubt.period), stage.period, max_dry, :possible)
+    :within_limit(longest) => @is_longest(longest, stage.period)
+  }
+}
