@@ -84,3 +84,35 @@ proof fn spells_are_complete(season: Season, spells: [Spell], stage: Stage, kind
 proof fn measured_spells_are_possible(season: Season, stage: Stage) {
   claim if season.has_long_spell(stage, :measured) { season.has_long_spell(stage, :possible) }
 }
+
+spec fn Season.has_any_long_spell(self, kind: SpellKind) -> Bool {
+  opaque
+
+  any stage in @stages { @has_long_spell(stage, kind) }
+}
+
+proof fn findings_show_long_spells(readings: [Sample<Depth>], stages: [Stage]) {
+  require are_in_sequence(stages)
+
+  claim if judge_stages(readings, stages) returns findings {
+    has_yes(findings) == Season { readings, stages }.has_any_long_spell(:measured)
+      and is_all_no(findings) == not Season { readings, stages }.has_any_long_spell(:possible)
+  }
+}
+
+proof fn cutting_keeps_long_spells(whole: Season, cut: Season, at: Int, kind: SpellKind) {
+  require whole.readings == cut.readings, is_cut(whole.stages, cut.stages, at)
+
+  claim whole.has_any_long_spell(kind) == cut.has_any_long_spell(kind)
+
+  prove every other in at + 2..cut.stages.size { cut.stages[other] == whole.stages[other - 1] }
+  prove every moment: Moment { whole.is_dry(moment, kind) == cut.is_dry(moment, kind) }
+  prove every stage: Stage {
+    whole.has_long_spell(stage, kind) == cut.has_long_spell(stage, kind)
+  }
+
+  // A spell ends within the stage just when it ends within one of the halves.
+  prove whole.has_long_spell(whole.stages[at], kind)
+    == (whole.has_long_spell(cut.stages[at], kind)
+      or whole.has_long_spell(cut.stages[at + 1], kind))
+}

@@ -87,8 +87,95 @@ spec fn Season.decides(self, verdict: Verdict, stage: Stage) -> Bool {
 spec fn Season.explains(self, verdict: Verdict, stage: Stage) -> Bool {
   max_dry = stage.limit.max_dry
   match verdict {
-    :too_long(spells) => @lists(spells, stage.period, max_dry, :measured)
+    :too_long(spells) => spells.size > 0 and @lists(spells, stage.period, max_dry, :measured)
     :open(doubts) => @lists(doubts.map(doubt => doubt.period), stage.period, max_dry, :possible)
     :within_limit(longest) => @is_longest(longest, stage.period)
   }
+}
+
+// Each moment of the period is in a stage, and the water was really below that stage's limit.
+spec fn was_dry_in_stages(period: Period, truth: Truth, stages: [Stage]) -> Bool {
+  every moment: Moment {
+    if period.includes(moment) {
+      any stage in stages {
+        stage.period.includes(moment) and truth.depth_at(moment) < stage.limit.depth
+      }
+    }
+  }
+}
+
+spec fn was_too_long(spell: Period, truth: Truth, stages: [Stage], stage: Stage) -> Bool {
+  stage.period.start < spell.end <= stage.period.end
+    and spell.length() > stage.limit.max_dry
+    and was_dry_in_stages(spell, truth, stages)
+}
+
+// Rule 7 of NOTES.md. Whatever the water did in the gaps, each spell under a stage's YES happened,
+// and under a NO none was too long by the stage's end.
+pub proof fn no_gap_overturns_a_stage(readings: [Sample<Depth>], stages: [Stage], truth: Truth) {
+  require are_in_sequence(stages), is_true_where_read(readings, truth)
+
+  claim every finding in judge_stages(readings, stages) {
+    if finding.verdict is :too_long(spells) {
+      spells.size > 0
+        and every spell in spells { was_too_long(spell, truth, stages, finding.stage) }
+    }
+  }
+
+  claim every finding in judge_stages(readings, stages) {
+    if finding.verdict is :within_limit(_) {
+      every spell: Period { not was_too_long(spell, truth, stages, finding.stage) }
+    }
+  }
+
+  spec season = Season { readings, stages }
+  prove every spell: Period {
+    if season.is_dry_throughout(spell, :measured) { was_dry_in_stages(spell, truth, stages) }
+  }
+
+  prove every spell: Period {
+    if was_dry_in_stages(spell, truth, stages) { season.is_dry_throughout(spell, :possible) }
+  }
+}
+
+// `after` is `before` with the stage at this position cut in two, and both halves have its limit.
+pub spec fn is_cut(before: [Stage], after: [Stage], at: Int) -> Bool {
+  0 <= at < before.size
+    and after.size == before.size + 1
+    and (every other in 0..at { after[other] == before[other] })
+    and (every other in at + 1..before.size { after[other + 1] == before[other] })
+    and after[at].period.start == before[at].period.start
+    and after[at].period.end == after[at + 1].period.start
+    and after[at + 1].period.end == before[at].period.end
+    and after[at].limit == before[at].limit
+    and after[at + 1].limit == before[at].limit
+}
+
+pub spec fn has_yes(findings: [Finding]) -> Bool {
+  any finding in findings { finding.verdict is :too_long(_) }
+}
+
+pub spec fn is_all_no(findings: [Finding]) -> Bool {
+  every finding in findings { finding.verdict is :within_limit(_) }
+}
+
+pub proof fn cutting_keeps_the_verdicts(
+  readings: [Sample<Depth>],
+  before: [Stage],
+  after: [Stage],
+  at: Int,
+) {
+  require are_in_sequence(before), are_in_sequence(after), is_cut(before, after, at)
+
+  claim if judge_stages(readings, before) returns was
+      and judge_stages(readings, after) returns now {
+    has_yes(was) == has_yes(now) and is_all_no(was) == is_all_no(now)
+  }
+
+  spec whole = Season { readings, stages: before }
+  spec cut = Season { readings, stages: after }
+  findings_show_long_spells(readings, before)
+  findings_show_long_spells(readings, after)
+  cutting_keeps_long_spells(whole, cut, at, :measured)
+  cutting_keeps_long_spells(whole, cut, at, :possible)
 }
