@@ -7,13 +7,52 @@ import ./sample { Depth, Sample }
 // A field that isn't in the plan has no findings.
 pub data Assessment { field: Text, findings: List<Finding> }
 
-// Covers each field that's in the plan or has a record, in order of name.
+// Each field that's in the plan or has a record is there once, and no other is.
+spec fn has_each_field_once(assessments: [Assessment], farm: Farm, plan: Plan) -> Bool {
+  every name: Text {
+    assessments.count(assessed => assessed.field == name)
+      == if farm.fields.has(name) or plan.has_field(name) { 1 } else { 0 }
+  }
+}
+
+// Returns the fields in order of name.
 pub fn assess(farm: Farm, plan: Plan) -> List<Assessment> {
-  names = farm.fields.keys() + plan.field_names().filter(name => not farm.fields.has(name))
-  names.sorted().map(name => assess_field(farm, plan, name))
+  claim has_each_field_once(result, farm, plan)
+  claim every assessed in result { assessed == assess_field(farm, plan, assessed.field) }
+
+  names = field_names(farm, plan)
+  assessments = names.map(name => assess_field(farm, plan, name))
+  prove assessments.map(assessed => assessed.field) == names
+  prove every name: Text {
+    assessments.count(assessed => assessed.field == name) == names.count_of(name)
+  }
+
+  assessments
+}
+
+fn field_names(farm: Farm, plan: Plan) -> List<Text> {
+  claim every name: Text {
+    result.count_of(name) == if farm.fields.has(name) or plan.has_field(name) { 1 } else { 0 }
+  }
+
+  recorded = farm.fields.keys()
+  unrecorded = plan.field_names().filter(name => not farm.fields.has(name))
+  prove every name: Text {
+    recorded.count_of(name) == if farm.fields.has(name) { 1 } else { 0 }
+  }
+
+  prove every name: Text {
+    unrecorded.count_of(name)
+      == if plan.has_field(name) and not farm.fields.has(name) { 1 } else { 0 }
+  }
+
+  (recorded + unrecorded).sorted()
 }
 
 fn assess_field(farm: Farm, plan: Plan, name: Str) -> Assessment {
+  claim result.field == name
+  claim result.findings == dryness.judge_stages(farm.depths_of(name), plan.stages_of(name))
+
   readings = if farm.fields.get(name) is some(found) { found.depths[..] } else { [] }
   Assessment { field: name, findings: dryness.judge_stages(readings, plan.stages_of(name)) }
 }
@@ -29,6 +68,20 @@ pub fn Assessment.answer(self) -> Answer {
   if @findings.is_empty() { return :not_in_plan }
   if @findings.any(finding => finding.verdict is :too_long(_)) { return :yes }
   if @findings.any(finding => finding.verdict is :open(_)) { :open } else { :no }
+}
+
+// The sort is stable, so fields with the same answer stay in order of name.
+pub fn in_summary_order(assessments: [Assessment]) -> List<Assessment> {
+  claim is_permutation(result, assessments)
+
+  assessments.sorted_by(assessed => Int(assessed.answer()))
+}
+
+// Rule 9 of NOTES.md.
+pub proof fn summary_has_each_field_once(farm: Farm, plan: Plan) {
+  claim if assess(farm, plan) returns assessments {
+    has_each_field_once(in_summary_order(assessments), farm, plan)
+  }
 }
 
 // Rule 8 of NOTES.md.

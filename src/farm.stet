@@ -13,7 +13,7 @@ pub type Farm { pub readonly fields: Map<Text, Field>, pub readonly damaged_coun
 
 pub fn Farm.new() -> Farm { Farm { fields: Map(), damaged_count: 0 } }
 
-spec fn Farm.depths_of(self, field: Text) -> [Sample<Depth>] {
+pub spec fn Farm.depths_of(self, field: Text) -> [Sample<Depth>] {
   if @fields.get(field) is some(found) { found.depths } else { [] }
 }
 

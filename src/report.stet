@@ -67,10 +67,9 @@ fn assessed_text(farm: Farm, assessed: Assessment, trace_names: [Text]) -> Text 
   output
 }
 
-// The sort is stable, so fields with the same answer stay in order of name.
 fn summary_text(assessments: [Assessment]) -> Text {
   var output = "Too dry under the plan?\n"
-  for assessed in assessments.sorted_by(each => Int(each.answer())) {
+  for assessed in assessment.in_summary_order(assessments) {
     output += "  {assessed.field}: {answer_text(assessed)}\n"
   }
 

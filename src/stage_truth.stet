@@ -115,16 +115,20 @@ spec fn was_too_long(spell: Period, truth: Truth, stages: [Stage], stage: Stage)
 pub proof fn no_gap_overturns_a_stage(readings: [Sample<Depth>], stages: [Stage], truth: Truth) {
   require are_in_sequence(stages), is_true_where_read(readings, truth)
 
-  claim every finding in judge_stages(readings, stages) {
-    if finding.verdict is :too_long(spells) {
-      spells.size > 0
-        and every spell in spells { was_too_long(spell, truth, stages, finding.stage) }
+  claim if judge_stages(readings, stages) returns findings {
+    every finding in findings {
+      if finding.verdict is :too_long(spells) {
+        spells.size > 0
+          and every spell in spells { was_too_long(spell, truth, stages, finding.stage) }
+      }
     }
   }
 
-  claim every finding in judge_stages(readings, stages) {
-    if finding.verdict is :within_limit(_) {
-      every spell: Period { not was_too_long(spell, truth, stages, finding.stage) }
+  claim if judge_stages(readings, stages) returns findings {
+    every finding in findings {
+      if finding.verdict is :within_limit(_) {
+        every spell: Period { not was_too_long(spell, truth, stages, finding.stage) }
+      }
     }
   }
 
