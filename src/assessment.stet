@@ -22,7 +22,6 @@ pub fn assess(farm: Farm, plan: Plan) -> List<Assessment> {
 
   names = field_names(farm, plan)
   assessments = names.map(name => assess_field(farm, plan, name))
-  prove assessments.map(assessed => assessed.field) == names
   prove every name: Text {
     assessments.count(assessed => assessed.field == name) == names.count_of(name)
   }

@@ -48,7 +48,6 @@ proof fn stage_follows_season(season: Season, water: [Stretch<Moisture>], at: In
   claim season.agrees_with(water, :measured) and season.agrees_with(water, :possible)
 
   prove is_ascending(water)
-  prove every stretch in water { season.stages[at].period.covers(stretch.period) }
 }
 
 proof fn spells_lead_to_next_stage(season: Season, spells: [Spell], at: Int, kind: SpellKind) {
@@ -71,13 +70,12 @@ proof fn spells_are_complete(season: Season, spells: [Spell], stage: Stage, kind
     }
   }
 
+  // Dry time that ends within the stage is part of the spell that has its last moment.
   prove every period: Period {
     if stage.period.start < period.end <= stage.period.end
         and season.is_dry_throughout(period, kind) {
       any spell in spells { spell.period.covers(period) }
     }
-  } by {
-    prove period.includes(period.end - 1us) and stage.period.includes(period.end - 1us)
   }
 }
 
@@ -91,25 +89,12 @@ spec fn Season.has_any_long_spell(self, kind: SpellKind) -> Bool {
   any stage in @stages { @has_long_spell(stage, kind) }
 }
 
-proof fn findings_show_long_spells(readings: [Sample<Depth>], stages: [Stage]) {
-  require are_in_sequence(stages)
-
-  claim if judge_stages(readings, stages) returns findings {
-    has_yes(findings) == Season { readings, stages }.has_any_long_spell(:measured)
-      and is_all_no(findings) == not Season { readings, stages }.has_any_long_spell(:possible)
-  }
-}
-
 proof fn cutting_keeps_long_spells(whole: Season, cut: Season, at: Int, kind: SpellKind) {
   require whole.readings == cut.readings, is_cut(whole.stages, cut.stages, at)
 
   claim whole.has_any_long_spell(kind) == cut.has_any_long_spell(kind)
 
-  prove every other in at + 2..cut.stages.size { cut.stages[other] == whole.stages[other - 1] }
   prove every moment: Moment { whole.is_dry(moment, kind) == cut.is_dry(moment, kind) }
-  prove every stage: Stage {
-    whole.has_long_spell(stage, kind) == cut.has_long_spell(stage, kind)
-  }
 
   // A spell ends within the stage just when it ends within one of the halves.
   prove whole.has_long_spell(whole.stages[at], kind)

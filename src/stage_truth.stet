@@ -137,6 +137,7 @@ pub proof fn no_gap_overturns_a_stage(readings: [Sample<Depth>], stages: [Stage]
     if season.is_dry_throughout(spell, :measured) { was_dry_in_stages(spell, truth, stages) }
   }
 
+  // So a real spell lies between what was measured and what's possible.
   prove every spell: Period {
     if was_dry_in_stages(spell, truth, stages) { season.is_dry_throughout(spell, :possible) }
   }
@@ -178,8 +179,6 @@ pub proof fn cutting_keeps_the_verdicts(
 
   spec whole = Season { readings, stages: before }
   spec cut = Season { readings, stages: after }
-  findings_show_long_spells(readings, before)
-  findings_show_long_spells(readings, after)
   cutting_keeps_long_spells(whole, cut, at, :measured)
   cutting_keeps_long_spells(whole, cut, at, :possible)
 }

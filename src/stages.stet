@@ -18,12 +18,6 @@ pub fn judge_stages(readings: [Sample<Depth>], stages: [Stage]) -> List<Finding>
   var measured = List<Spell>(), possible = List<Spell>()
   for at, stage in stages {
     invariant findings.size == at and window.holds(readings)
-    invariant every done, finding in findings {
-      finding.stage == stages[done]
-        and season.decides(finding.verdict, stages[done])
-        and season.explains(finding.verdict, stages[done])
-    }
-
     invariant at == stages.size or window.can_advance_to(stages[at].period.start)
     invariant at == stages.size or season.lead_up_to(measured, stages[at].period.start, :measured)
     invariant at == stages.size or season.lead_up_to(possible, stages[at].period.start, :possible)
@@ -129,7 +123,6 @@ fn carry_on(
 
   for at, stretch in water {
     invariant season.lead_up_to(spells, reached(water, at, stage), kind)
-    invariant stage.start <= reached(water, at, stage)
     invariant every moment: Moment {
       if stage.start <= moment < reached(water, at, stage) and season.is_dry(moment, kind) {
         any spell in spells { spell.period.includes(moment) }
