@@ -69,6 +69,8 @@ A summary follows the last field. It has every field that's in the plan or has a
       west: OPEN in tillering
       east: NO
 
+Each stage looks only at the readings that reach into it. So a plan is slow only where thousands of overlapping readings each span thousands of stages.
+
 ## The trace format
 
 A trace is UTF-8 text with one record on each line, whose parts are separated by spaces.
@@ -95,15 +97,23 @@ Proved, for every input:
 - **An accepted record is added to its own field's water, or to its own gate,** and to no other. A damaged one is counted, adds nothing, and changes nothing that was read before it.
 - **A field's period** runs from the start of its earliest record to the end of its latest.
 - **Given a field's readings or a gate's runs, the timeline covers each instant of the period once.** It has a value only where one of them gives that value and none gives another, and is unknown only where none gives a value. It's disputed only where two disagree, and then it holds the file, line and value of two that do. Counting the lines is only tested.
-- **Given a field's readings, the answer is YES exactly when** they show a spell that's too long, in which every instant has a depth below the limit and none at or above it. It's NO exactly when no gap could hide one, and the period begins and ends with water that's measured at or above the limit.
-- **No gap overturns a YES or a NO.** Suppose that wherever there are depths, at least one of them is right, and that the water did anything at all in the gaps and outside the period, changing at any instant. Then it was too dry throughout each spell under a YES, and under a NO no spell that was too long reached into the period.
-- **The figures that come with an answer are exact.** A YES has each measured spell that's too long, whole, once and in order. An OPEN has each time that's in doubt, once and in order, with its measured dry time, its time in gaps, and whether it reaches an end of the records. A NO has the longest measured spell, or none if no time was measured that dry.
+- **Given a field's readings, the answer for `--limit` is YES exactly when** they show a spell that's too long, in which every instant has a depth below the limit and none at or above it. It's NO exactly when no gap could hide one, and the period begins and ends with water that's measured at or above the limit.
+- **No gap overturns that YES or NO.** Suppose that wherever there are depths, at least one of them is right, and that the water did anything at all in the gaps and outside the period, changing at any instant. Then it was too dry throughout each spell under a YES, and under a NO no spell that was too long reached into the period.
+- **The figures that come with that answer are exact.** A YES has each measured spell that's too long, whole, once and in order. An OPEN has each time that's in doubt, once and in order, with its measured dry time, its time in gaps, and whether it reaches an end of the records. A NO has the longest measured spell, or none if no time was measured that dry.
 
-The proofs stop at the timelines and the answer, before they're printed. They don't show that a checksum catches all damage, which no checksum can.
+Proved of a plan, for every input:
+- **A stage that's well formed is refused exactly when** it overlaps one that its field already has. Otherwise it's added to that field alone, and a field's stages are judged once each and in order of time, against that field's readings. Reading a line's six parts is only tested.
+- **A stage is YES exactly when** the readings show one of its spells to be too long, with each instant judged by its own stage's limit. It's NO exactly when none would be too long were all gaps dry.
+- **No gap overturns a stage's YES or NO.** With the same suppositions as above, the water was too dry throughout each spell under a YES, and under a NO no spell was too long, counted up to the stage's end.
+- **A stage's rows have the right times.** A YES has each measured spell that's too long, and an OPEN each possible one, once and in order, from its own beginning to its end or the stage's. A NO has the longest measured spell, or none if no time in the stage was measured that dry. How an OPEN row divides into measured time and gaps is only tested.
+- **A field is YES exactly when** one of its stages is, and NO exactly when it has stages and all of them are. Cutting a stage in two, with the same LIMIT and MAX-DRY, never changes its field's answer.
+- **The summary has each field once** that's in the plan or has an intact record, and no other. Their order, and the stages that each line names, are only tested.
+
+The proofs stop at the timelines, the answers and the summary's list of fields, before they're printed. They don't show that a checksum catches all damage, which no checksum can.
 
 Only tested:
-- Reading the options and the files, counting lines, reading START, the reason that's given for damage, and the exit codes.
+- Reading the options and the files, counting lines, reading START, the reason that's given for damage or for refusing a plan, and the exit codes.
 - That a record is damaged if it's cut short, loses a byte or has one changed. Each such change is tried on one record.
-- All that's printed, and that each timeline and answer is printed under its own field and gate. On generated traces with several files, fields, steps and gates, the whole report is compared with a simple model (src/model.tests). That covers the depths, the records that a dispute names, the answer and its figures, and where each damaged record is.
+- All that's printed, and that each timeline and answer is printed under its own field and gate. On generated traces with several files, fields, steps and gates, the whole report is compared with a simple model (src/model.tests). That covers the depths, the records that a dispute names, the answer and its figures, and where each damaged record is. It's compared under generated plans too.
 
 Checked at run time: any index or arithmetic that isn't proved safe, and that a field has at least one reading or run.
