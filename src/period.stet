@@ -16,7 +16,9 @@ pub fn Period.length(self) -> Duration {
 
 pub spec fn Period.includes(self, moment: Moment) -> Bool { @start <= moment < @end }
 
-pub fn Period.overlaps(self, other: Period) -> Bool { @start < other.end and other.start < @end }
+pub spec fn Period.overlaps(self, other: Period) -> Bool {
+  @start < other.end and other.start < @end
+}
 
 pub fn Period.covers(self, other: Period) -> Bool { @start <= other.start and other.end <= @end }
 
@@ -29,7 +31,7 @@ pub fn Period.until(self, cutoff: Moment) -> Period {
 
 // Returns the time that's in both.
 pub fn Period.shared_with(self, other: Period) -> Period {
-  require @overlaps(other)
+  require @start < other.end and other.start < @end
 
   Period { start: max(@start, other.start), end: min(@end, other.end) }
 }

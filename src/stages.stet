@@ -91,7 +91,7 @@ fn Window.advance(edit self, period: Period) -> List<Sample<Depth>> {
     @begun_count += 1
   }
 
-  @current.retain(reading => reading.period.overlaps(period))
+  @current.retain(reading => reading.period.end > period.start)
   @current.map(reading => Sample { ..reading, period: reading.period.shared_with(period) })
 }
 
