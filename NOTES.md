@@ -1,8 +1,7 @@
 # Notes
 
 ## Open questions
-- **Is the summary printed when there's no field at all?** It isn't. An empty plan with no intact record gives just "There are no readable records.", and then any "Left out". The alternative is to print the summary's question with nothing under it.
-- **Should the summary repeat a name that several stages share?** It does, once for each stage, as in `YES in drying, drying`. The alternative is to give each name once.
+- **Under `--since`, how much of a spell counts if it's still under way at TIME?** All of it, from its own beginning, as for a spell that reaches into a stage. So its row under a YES or an OPEN begins before TIME, and the longest spell under a NO may too. The ticket's "for the time shown" could also mean just the part from TIME on. But then three measured dry days with TIME in their middle wouldn't be a YES for a limit of two, and would be a NO under a plan, against rules 4 and 7. The alternative that keeps those rules is to give the same answers, and cut only their rows and figures at TIME.
 
 ## Rules that must always hold
 1. A missing reading never turns into a depth.
@@ -14,15 +13,19 @@
 7. Whatever the water did in the gaps, a stage's YES or NO is still right about its spells, as they're counted under a plan.
 8. Cutting a stage in two, with the same LIMIT and MAX-DRY, never changes whether its field is YES, OPEN or NO.
 9. Every field that's in the plan or has an intact record is in the summary exactly once.
+10. From the TIME of `--since` on, each minute of a timeline has the same label as it has without `--since`.
+11. With a TIME before every record and stage, the report is just as it is without `--since`.
 
 ## Other rules
-The owner has settled these six:
+The owner has settled these eight:
 - "Too long" is one unbroken spell, and not a season's total. So 30 dry hours, a gap and 30 more leave a limit of 48 hours open, since the field may have been watered in the gap.
 - A reading measures the step that its record declares, starting at the reading's own time, and never more.
 - Without a plan, if a field is dry or isn't measured where its records begin or end, the answer is open, unless a measured spell is already too long. That includes a gate record that runs a few minutes past the last depth.
 - When two records disagree, neither is preferred. That time is shown as disputed, and both records are reported. It counts as a gap only if one depth is below the limit and another isn't.
 - A dispute names two records, even if more disagree. So with 6, 7 and -200 mm the row may show just 6 and 7, though the answer counts all three.
 - A whole record isn't rescued from a damaged line. If a logger is cut off partway through a record and writes its next one on the same line, both are left out, and the line is reported.
+- There's no summary when there's no field at all. An empty plan with no intact record gives just "There are no readable records.", and then any "Left out".
+- The summary gives a name that several stages share once for each, as in `YES in drying, drying`.
 
 Under a plan:
 - A field's stages may touch or leave time between them, but can't overlap. The first line that's malformed, doesn't end after it starts, or overlaps an earlier line's stage is reported as `FILE:LINE:`, with no report and exit code 2.
@@ -32,8 +35,16 @@ Under a plan:
 - A spell carries on into the next stage if the two touch. Time in no stage isn't judged, and ends a spell.
 - A stage's spells are those that reach into it. Each counts from its own beginning to its end or the stage's, whichever comes first. So a stage can be NO though its last spell grows too long in the next.
 - A stage is YES if a measured spell exceeds its MAX-DRY, OPEN if one would were all gaps dry, and otherwise NO.
-- A field is YES if any stage is, and NO only if all are. The summary lists YES, OPEN, NO and then unplanned fields, each by name.
+- A field is YES if any stage is, and NO only if all are. The summary lists YES, OPEN, NO, fields with no stages left and then unplanned fields, each by name.
 - A planned field with no intact record is printed with just its stages.
+
+Under `--since TIME`:
+- A field's period, a timeline's row or a stage that spans TIME is shown as beginning there. A gate whose records have all ended is still shown, as unknown.
+- A field whose records all end at or before TIME has the heading "no records since TIME", no timelines and no answer for `--limit`. Its remaining stages are still judged. A planned field with no intact record keeps the heading "no records".
+- A stage that ends at or before TIME is left out, also from the summary. A planned field with none remaining is there as "no stages left".
+- A spell, measured or only possible, that ends at or before TIME counts for nothing. One that reaches past TIME counts whole, even from a stage that's left out. So an earlier gap, or the beginning of the records, leaves an answer open only if the water hasn't been measured at or above the limit from then up to and including TIME.
+- Every damaged record is reported and counted, whatever time it gives. The warning under a NO gives the period shown.
+- A malformed TIME is a wrong option, so there's no report, and the exit code is 2.
 
 The rest:
 - A field's period runs from its earliest intact record to the end of its latest, counting gates and missing readings.
