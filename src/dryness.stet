@@ -44,6 +44,10 @@ spec fn reads_dry(stretch: Stretch<Moisture>) -> Bool { stretch.state is :known(
 
 spec fn reads_wet(stretch: Stretch<Moisture>) -> Bool { stretch.state is :known(:wet) }
 
+spec fn ends_after(water: [Stretch<Moisture>], last: Int, since: Moment) -> Bool {
+  0 <= last < water.size and since < water[last].period.end
+}
+
 spec fn is_long(water: [Stretch<Moisture>], first: Int, last: Int, max_dry: Duration) -> Bool {
   0 <= first <= last < water.size and water[last].period.end - water[first].period.start > max_dry
 }
@@ -60,20 +64,26 @@ spec fn never_wet(water: [Stretch<Moisture>], first: Int, last: Int) -> Bool {
   }
 }
 
-spec fn shows_long_spell(water: [Stretch<Moisture>], max_dry: Duration) -> Bool {
+spec fn shows_long_spell(water: [Stretch<Moisture>], since: Moment, max_dry: Duration) -> Bool {
   any first: Int, last: Int {
-    is_long(water, first, last, max_dry) and always_dry(water, first, last)
+    is_long(water, first, last, max_dry)
+      and ends_after(water, last, since)
+      and always_dry(water, first, last)
   }
 }
 
-spec fn allows_long_spell(water: [Stretch<Moisture>], max_dry: Duration) -> Bool {
+spec fn allows_long_spell(water: [Stretch<Moisture>], since: Moment, max_dry: Duration) -> Bool {
   any first: Int, last: Int {
-    is_long(water, first, last, max_dry) and never_wet(water, first, last)
+    is_long(water, first, last, max_dry)
+      and ends_after(water, last, since)
+      and never_wet(water, first, last)
   }
 }
 
-spec fn may_be_dry_at_edge(water: [Stretch<Moisture>]) -> Bool {
-  water.size > 0 and not (reads_wet(water[0]) and reads_wet(water[water.size - 1]))
+// It may be dry from the beginning of the records until after `since`, or where they end.
+spec fn may_be_dry_at_edge(water: [Stretch<Moisture>], since: Moment) -> Bool {
+  (any last: Int { ends_after(water, last, since) and never_wet(water, 0, last) })
+    or (ends_after(water, water.size - 1, since) and not reads_wet(water[water.size - 1]))
 }
 
 spec fn is_span(period: Period, water: [Stretch<Moisture>], first: Int, last: Int) -> Bool {
@@ -90,17 +100,23 @@ spec fn is_spell(water: [Stretch<Moisture>], first: Int, last: Int) -> Bool {
     and (last == water.size - 1 or not reads_dry(water[last + 1]))
 }
 
-// Each of the periods is a whole spell that's longer than `over`, and each such spell is there
-// once, in order of time.
-spec fn lists_spells(spells: [Period], water: [Stretch<Moisture>], over: Duration) -> Bool {
+// Each of the periods is a whole spell that ends after `since` and is longer than `over`, and each
+// such spell is there once, in order of time.
+spec fn lists_spells(
+  spells: [Period],
+  water: [Stretch<Moisture>],
+  since: Moment,
+  over: Duration,
+) -> Bool {
   is_in_order(spells)
     and (every spell in spells {
-      spell.end - spell.start > over and any first: Int, last: Int {
+      since < spell.end and spell.end - spell.start > over and any first: Int, last: Int {
         is_spell(water, first, last) and is_span(spell, water, first, last)
       }
     })
     and every first: Int, last: Int {
       if is_spell(water, first, last)
+          and ends_after(water, last, since)
           and water[last].period.end - water[first].period.start > over {
         any spell in spells { is_span(spell, water, first, last) }
       }
@@ -113,23 +129,34 @@ spec fn is_in_order(periods: [Period]) -> Bool {
   }
 }
 
-// Some spell lasts just this long and none lasts longer, or it's none and nothing reads dry.
-spec fn is_longest_spell(longest: Duration?, water: [Stretch<Moisture>]) -> Bool {
-  length = longest else return every stretch in water { not reads_dry(stretch) }
+// Of the spells that end after `since`, one lasts just this long and none lasts longer. Or it's
+// none, and nothing reads dry from then on.
+spec fn is_longest_spell(longest: Duration?, water: [Stretch<Moisture>], since: Moment) -> Bool {
+  length = longest
+    else return every stretch in water { stretch.period.end <= since or not reads_dry(stretch) }
   (any first: Int, last: Int {
-    is_spell(water, first, last) and water[last].period.end - water[first].period.start == length
+    is_spell(water, first, last)
+      and ends_after(water, last, since)
+      and water[last].period.end - water[first].period.start == length
   })
     and every first: Int, last: Int {
-      if is_spell(water, first, last) {
+      if is_spell(water, first, last) and ends_after(water, last, since) {
         water[last].period.end - water[first].period.start <= length
       }
     }
 }
 
 // None of these stretches is wet, the ones on either side are, and either they last too long
-// or they reach an end of the records.
-spec fn is_doubtful(water: [Stretch<Moisture>], first: Int, last: Int, max_dry: Duration) -> Bool {
+// or they reach an end of the records. They end after `since`.
+spec fn is_doubtful(
+  water: [Stretch<Moisture>],
+  first: Int,
+  last: Int,
+  since: Moment,
+  max_dry: Duration,
+) -> Bool {
   0 <= first <= last < water.size
+    and ends_after(water, last, since)
     and never_wet(water, first, last)
     and (first == 0 or reads_wet(water[first - 1]))
     and (last == water.size - 1 or reads_wet(water[last + 1]))
@@ -157,36 +184,44 @@ spec fn describes(doubt: Doubt, water: [Stretch<Moisture>], first: Int, last: In
 }
 
 // Each doubt describes a doubtful time, and each such time is there once, in order.
-spec fn lists_doubts(doubts: [Doubt], water: [Stretch<Moisture>], max_dry: Duration) -> Bool {
+spec fn lists_doubts(
+  doubts: [Doubt],
+  water: [Stretch<Moisture>],
+  since: Moment,
+  max_dry: Duration,
+) -> Bool {
   is_in_order(doubts.map(doubt => doubt.period))
     and (every doubt in doubts {
       any first: Int, last: Int {
-        is_doubtful(water, first, last, max_dry) and describes(doubt, water, first, last)
+        is_doubtful(water, first, last, since, max_dry) and describes(doubt, water, first, last)
       }
     })
     and every first: Int, last: Int {
-      if is_doubtful(water, first, last, max_dry) {
+      if is_doubtful(water, first, last, since, max_dry) {
         any doubt in doubts { is_span(doubt.period, water, first, last) }
       }
     }
 }
 
-pub fn judge(readings: [Sample<Depth>], whole: Period, limit: Limit) -> Verdict {
+// Judges the spells that end after `since`, each from its own beginning. Cutting one there could
+// pass off a spell that was too long as a short one.
+pub fn judge(readings: [Sample<Depth>], whole: Period, since: Moment, limit: Limit) -> Verdict {
+  proved require whole.includes(since)
   proved require every reading in readings { whole.covers(reading.period) }
 
   // Rules 4 and 5 of NOTES.md, from the readings to the answer, with no word about stretches.
-  claim (result is :too_long(_)) == has_long_spell(readings, limit)
-  claim if result is :too_long(spells) { are_long_spells(spells, readings, limit) }
-  claim (result is :within_limit(_)) == rules_out_long_spell(readings, whole, limit)
+  claim (result is :too_long(_)) == has_long_spell(readings, since, limit)
+  claim if result is :too_long(spells) { are_long_spells(spells, readings, since, limit) }
+  claim (result is :within_limit(_)) == rules_out_long_spell(readings, whole, since, limit)
 
   // So the figures that judge_timeline claims are the ones that callers get.
   claim if moisture_timeline(readings, whole, limit) returns water {
-    result == judge_timeline(water, limit.max_dry)
+    result == judge_timeline(water, since, limit.max_dry)
   }
 
   water = moisture_timeline(readings, whole, limit)
-  proof timeline_agrees_with_readings(readings, water, whole, limit)
-  judge_timeline(water, limit.max_dry)
+  proof timeline_agrees_with_readings(readings, water, whole, since, limit)
+  judge_timeline(water, since, limit.max_dry)
 }
 
 // Readings that differ are only in dispute here if they're on opposite sides of the limit.
@@ -209,22 +244,22 @@ fn moisture_timeline(
   timeline.build(samples, whole)
 }
 
-fn judge_timeline(water: [Stretch<Moisture>], max_dry: Duration) -> Verdict {
+fn judge_timeline(water: [Stretch<Moisture>], since: Moment, max_dry: Duration) -> Verdict {
   proved require timeline.is_unbroken(water)
 
-  claim (result is :too_long(_)) == shows_long_spell(water, max_dry)
+  claim (result is :too_long(_)) == shows_long_spell(water, since, max_dry)
   claim (result is :within_limit(_))
-    == not (allows_long_spell(water, max_dry) or may_be_dry_at_edge(water))
+    == not (allows_long_spell(water, since, max_dry) or may_be_dry_at_edge(water, since))
 
-  claim if result is :too_long(spells) { lists_spells(spells, water, max_dry) }
-  claim if result is :open(doubts) { lists_doubts(doubts, water, max_dry) }
-  claim if result is :within_limit(longest) { is_longest_spell(longest, water) }
+  claim if result is :too_long(spells) { lists_spells(spells, water, since, max_dry) }
+  claim if result is :open(doubts) { lists_doubts(doubts, water, since, max_dry) }
+  claim if result is :within_limit(longest) { is_longest_spell(longest, water, since) }
 
-  spells = measured_spells(water, max_dry)
+  spells = measured_spells(water, since, max_dry)
   long_spells = spells.filter(spell => spell.length() > max_dry)
   if not long_spells.is_empty() { return :too_long(long_spells) }
 
-  doubtful = doubtful_runs(water, max_dry)
+  doubtful = doubtful_runs(water, since, max_dry)
   if not doubtful.is_empty() { return :open(doubtful.map(run => doubt_about(run, water))) }
 
   :within_limit(spells.map(spell => spell.length()).max())
@@ -236,27 +271,29 @@ spec fn is_ascending(water: [Stretch<Moisture>]) -> Bool {
   }
 }
 
-fn measured_spells(water: [Stretch<Moisture>], max_dry: Duration) -> List<Period> {
+fn measured_spells(water: [Stretch<Moisture>], since: Moment, max_dry: Duration) -> List<Period> {
   proved require is_ascending(water)
 
-  claim (any spell in result { spell.length() > max_dry }) == shows_long_spell(water, max_dry)
-  claim lists_spells(result, water, 0s)
+  claim (any spell in result { spell.length() > max_dry })
+    == shows_long_spell(water, since, max_dry)
+  claim lists_spells(result, water, since, 0s)
   claim if result.size == 0 {
-    every stretch in water { not reads_dry(stretch) }
+    every stretch in water { stretch.period.end <= since or not reads_dry(stretch) }
   }
 
   runs = runs_of(water.map(stretch => is_dry(stretch)))
-  runs.map(run => run.period(water))
+  runs.map(run => run.period(water)).filter(spell => since < spell.end)
 }
 
-fn doubtful_runs(water: [Stretch<Moisture>], max_dry: Duration) -> List<Run> {
+fn doubtful_runs(water: [Stretch<Moisture>], since: Moment, max_dry: Duration) -> List<Run> {
   proved require is_ascending(water)
 
-  claim (result.size > 0) == (allows_long_spell(water, max_dry) or may_be_dry_at_edge(water))
+  claim (result.size > 0)
+    == (allows_long_spell(water, since, max_dry) or may_be_dry_at_edge(water, since))
   claim are_apart(result)
-  claim every run in result { is_doubtful(water, run.first, run.last, max_dry) }
+  claim every run in result { is_doubtful(water, run.first, run.last, since, max_dry) }
   claim every first: Int, last: Int {
-    if is_doubtful(water, first, last, max_dry) { result.has(Run { first, last }) }
+    if is_doubtful(water, first, last, since, max_dry) { result.has(Run { first, last }) }
   }
 
   runs = runs_of(water.map(stretch => may_be_dry(stretch)))
@@ -268,7 +305,7 @@ fn doubtful_runs(water: [Stretch<Moisture>], max_dry: Duration) -> List<Run> {
     }
   }
 
-  runs.filter(run => leaves_doubt(run, water, max_dry))
+  runs.filter(run => since < run.period(water).end and leaves_doubt(run, water, max_dry))
 }
 
 fn is_dry(stretch: Stretch<Moisture>) -> Bool { stretch.state is :known(:dry) }

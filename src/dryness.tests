@@ -1,4 +1,4 @@
-import ./helpers { hours }
+import ./helpers { hour, hours }
 import ./sample { Position }
 
 const position = Position { trace: 0, line: 1 }
@@ -23,8 +23,8 @@ fn readings_in(picture: Str) -> List<Sample<Depth>> {
   readings
 }
 
-fn verdict_on(picture: Str, max_dry: Duration = 3h) -> Verdict {
-  judge(readings_in(picture), hours(0, picture.size), Limit { depth: -150, max_dry })
+fn verdict_on(picture: Str, max_dry: Duration = 3h, since: Int = 0) -> Verdict {
+  judge(readings_in(picture), hours(0, picture.size), hour(since), Limit { depth: -150, max_dry })
 }
 
 fn doubt(
@@ -71,6 +71,24 @@ test "a spell that may reach past the records is open" {
   expect verdict_on("d~") == :open([doubt(0, 1, 1h, earlier: true)])
   expect verdict_on("~d?") == :open([doubt(1, 3, 1h, later: true)])
   expect verdict_on("?~?") == :open([doubt(0, 1, 0s, earlier: true), doubt(2, 3, 0s, later: true)])
+}
+
+test "a spell or a gap that has ended by the time asked about doesn't count" {
+  expect verdict_on(each("~dddd~", "~????~", "ddddd~", "d~dd?~"), since: 5) == :within_limit(none)
+  expect verdict_on("~ddd~d~", since: 4) == :within_limit(1h)
+  expect verdict_on("dddd~dddd", since: 4) == :too_long([hours(5, 9)])
+  expect verdict_on("dddd~????~", since: 4) == :open([doubt(5, 9, 0s)])
+}
+
+test "a spell that's under way at the time asked about counts from its own beginning" {
+  expect verdict_on("~dddd~", since: 4) == :too_long([hours(1, 5)])
+  expect verdict_on("~???d~", since: 4) == :open([doubt(1, 5, 1h)])
+  expect verdict_on("~ddd~", since: 3) == :within_limit(3h)
+  expect verdict_on("dd~", since: 1) == :open([doubt(0, 2, 2h, earlier: true)])
+}
+
+test "a gap that could hide the end of an old spell leaves the answer open" {
+  expect verdict_on("~dddd?~", since: 5) == :open([doubt(1, 6, 4h)])
 }
 
 // Returns every picture that the gaps could be hiding.

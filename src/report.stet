@@ -40,7 +40,7 @@ fn field_text(farm: Farm, name: Str, limit: Limit?, trace_names: [Text]) -> Text
   }
 
   if limit is some(given) {
-    verdict = dryness.judge(field.depths, whole, given)
+    verdict = dryness.judge(field.depths, whole, whole.start, given)
     output += verdict_text(verdict, given)
 
     // Losing a field's first or last records shortens its period, and so leaves no gap to see.

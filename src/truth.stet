@@ -45,24 +45,40 @@ spec fn is_possible_spell(readings: [Sample<Depth>], spell: Period, limit: Limit
   }
 }
 
-spec fn has_long_spell(readings: [Sample<Depth>], limit: Limit) -> Bool {
+spec fn has_long_spell(readings: [Sample<Depth>], since: Moment, limit: Limit) -> Bool {
   any spell: Period {
-    spell.length() > limit.max_dry and is_measured_spell(readings, spell, limit)
+    since < spell.end
+      and spell.length() > limit.max_dry
+      and is_measured_spell(readings, spell, limit)
   }
 }
 
-spec fn are_long_spells(spells: [Period], readings: [Sample<Depth>], limit: Limit) -> Bool {
+spec fn are_long_spells(
+  spells: [Period],
+  readings: [Sample<Depth>],
+  since: Moment,
+  limit: Limit,
+) -> Bool {
   spells.size > 0 and every spell in spells {
-    spell.length() > limit.max_dry and is_measured_spell(readings, spell, limit)
+    since < spell.end
+      and spell.length() > limit.max_dry
+      and is_measured_spell(readings, spell, limit)
   }
 }
 
-// The water was measured wet at both ends of the period, and often enough in between.
-spec fn rules_out_long_spell(readings: [Sample<Depth>], whole: Period, limit: Limit) -> Bool {
-  is_measured_wet(readings, whole.start, limit)
+// The water was measured wet by `since`, at the period's end, and often enough in between.
+spec fn rules_out_long_spell(
+  readings: [Sample<Depth>],
+  whole: Period,
+  since: Moment,
+  limit: Limit,
+) -> Bool {
+  (any moment: Moment {
+    whole.start <= moment <= since and is_measured_wet(readings, moment, limit)
+  })
     and is_measured_wet(readings, whole.end - 1us, limit)
     and every spell: Period {
-      if whole.covers(spell) and is_possible_spell(readings, spell, limit) {
+      if whole.covers(spell) and since < spell.end and is_possible_spell(readings, spell, limit) {
         spell.length() <= limit.max_dry
       }
     }
@@ -82,25 +98,29 @@ spec fn is_true_where_read(readings: [Sample<Depth>], truth: Truth) -> Bool {
 }
 
 // Whatever the water did in the gaps and outside the period, each spell under a YES happened, and
-// a NO missed none that reaches into the period.
+// a NO missed none that reaches into the period from `since` on.
 pub proof fn no_gap_overturns_an_answer(
   readings: [Sample<Depth>],
   whole: Period,
+  since: Moment,
   truth: Truth,
   limit: Limit,
 ) {
+  require whole.includes(since)
   require every reading in readings { whole.covers(reading.period) }
   require is_true_where_read(readings, truth)
 
-  claim if judge(readings, whole, limit) is :too_long(spells) {
+  claim if judge(readings, whole, since, limit) is :too_long(spells) {
     spells.size > 0 and every spell in spells {
-      spell.length() > limit.max_dry and was_dry(spell, truth, limit)
+      since < spell.end and spell.length() > limit.max_dry and was_dry(spell, truth, limit)
     }
   }
 
-  claim if judge(readings, whole, limit) is :within_limit(_) {
+  claim if judge(readings, whole, since, limit) is :within_limit(_) {
     every spell: Period {
-      if whole.overlaps(spell) and was_dry(spell, truth, limit) { spell.length() <= limit.max_dry }
+      if whole.overlaps(spell) and since < spell.end and was_dry(spell, truth, limit) {
+        spell.length() <= limit.max_dry
+      }
     }
   }
 }
@@ -126,8 +146,10 @@ proof fn timeline_agrees_with_readings(
   readings: [Sample<Depth>],
   water: [Stretch<Moisture>],
   whole: Period,
+  since: Moment,
   limit: Limit,
 ) {
+  require whole.includes(since)
   require every reading in readings { whole.covers(reading.period) }
   require timeline.fills(water, whole.start, whole.end), follows_readings(water, readings, limit)
 
@@ -137,15 +159,17 @@ proof fn timeline_agrees_with_readings(
     }
   }
 
-  claim shows_long_spell(water, limit.max_dry) == has_long_spell(readings, limit)
-  claim (allows_long_spell(water, limit.max_dry) or may_be_dry_at_edge(water))
-    == not rules_out_long_spell(readings, whole, limit)
+  claim shows_long_spell(water, since, limit.max_dry) == has_long_spell(readings, since, limit)
+  claim (allows_long_spell(water, since, limit.max_dry) or may_be_dry_at_edge(water, since))
+    == not rules_out_long_spell(readings, whole, since, limit)
 
   prove is_ascending(water)
   prove every first: Int, last: Int {
-    if is_long(water, first, last, limit.max_dry) {
-      (if always_dry(water, first, last) { has_long_spell(readings, limit) })
-        and (if never_wet(water, first, last) { not rules_out_long_spell(readings, whole, limit) })
+    if is_long(water, first, last, limit.max_dry) and ends_after(water, last, since) {
+      (if always_dry(water, first, last) { has_long_spell(readings, since, limit) })
+        and (if never_wet(water, first, last) {
+          not rules_out_long_spell(readings, whole, since, limit)
+        })
     }
   } by {
     spec spell = Period { start: water[first].period.start, end: water[last].period.end }
@@ -153,22 +177,25 @@ proof fn timeline_agrees_with_readings(
   }
 
   prove every spell: Period {
-    if spell.length() > limit.max_dry and is_measured_spell(readings, spell, limit) {
-      shows_long_spell(water, limit.max_dry)
+    if since < spell.end
+        and spell.length() > limit.max_dry
+        and is_measured_spell(readings, spell, limit) {
+      shows_long_spell(water, since, limit.max_dry)
     }
   } by {
-    long_spell_is_shown(readings, water, whole, spell, limit)
+    long_spell_is_shown(readings, water, whole, since, spell, limit)
   }
 
   prove every spell: Period {
     if whole.covers(spell)
+        and since < spell.end
         and spell.length() > limit.max_dry
         and is_possible_spell(readings, spell, limit) {
-      allows_long_spell(water, limit.max_dry)
+      allows_long_spell(water, since, limit.max_dry)
     }
   } by {
     // The same argument serves for a spell that's only possible.
-    long_spell_is_shown(readings, water, whole, spell, limit)
+    long_spell_is_shown(readings, water, whole, since, spell, limit)
   }
 
   // The first and last stretches say what was measured at the period's ends.
@@ -206,14 +233,20 @@ proof fn long_spell_is_shown(
   readings: [Sample<Depth>],
   water: [Stretch<Moisture>],
   whole: Period,
+  since: Moment,
   spell: Period,
   limit: Limit,
 ) {
   require timeline.fills(water, whole.start, whole.end), follows_readings(water, readings, limit)
-  require whole.covers(spell), spell.length() > limit.max_dry
+  require whole.covers(spell), since < spell.end, spell.length() > limit.max_dry
 
-  claim if is_measured_spell(readings, spell, limit) { shows_long_spell(water, limit.max_dry) }
-  claim if is_possible_spell(readings, spell, limit) { allows_long_spell(water, limit.max_dry) }
+  claim if is_measured_spell(readings, spell, limit) {
+    shows_long_spell(water, since, limit.max_dry)
+  }
+
+  claim if is_possible_spell(readings, spell, limit) {
+    allows_long_spell(water, since, limit.max_dry)
+  }
 
   spec first = index_at(water, spell.start)
   spec last = index_at(water, spell.end - 1us)
@@ -226,7 +259,7 @@ proof fn long_spell_is_shown(
   }
 
   // The stretches that the spell touches last at least as long as it does.
-  long_time_counts(water, first, last, limit.max_dry)
+  long_time_counts(water, first, last, since, limit.max_dry)
 }
 
 // The first stretch that ends after the moment, or the size if there's none.
@@ -241,9 +274,15 @@ spec fn index_at(water: [Stretch<Moisture>], moment: Moment) -> Int {
 }
 
 // Names the positions that each `any` asks for, which saves a long search.
-proof fn long_time_counts(water: [Stretch<Moisture>], first: Int, last: Int, max_dry: Duration) {
-  require is_long(water, first, last, max_dry)
+proof fn long_time_counts(
+  water: [Stretch<Moisture>],
+  first: Int,
+  last: Int,
+  since: Moment,
+  max_dry: Duration,
+) {
+  require is_long(water, first, last, max_dry), ends_after(water, last, since)
 
-  claim if never_wet(water, first, last) { allows_long_spell(water, max_dry) }
-  claim if always_dry(water, first, last) { shows_long_spell(water, max_dry) }
+  claim if never_wet(water, first, last) { allows_long_spell(water, since, max_dry) }
+  claim if always_dry(water, first, last) { shows_long_spell(water, since, max_dry) }
 }
