@@ -118,8 +118,8 @@ fn stage_of(start: Int, end: Int, max_dry: Duration = 3h, depth: Depth = -150) -
   Stage { name: "stage", period: hours(start, end), limit: Limit { depth, max_dry } }
 }
 
-fn verdicts_on(picture: Str, stages: [Stage]) -> List<Verdict> {
-  judge_stages(readings_in(picture), stages).map(finding => finding.verdict)
+fn verdicts_on(picture: Str, stages: [Stage], since: Moment? = none) -> List<Verdict> {
+  judge_stages_since(readings_in(picture), stages, since).map(finding => finding.verdict)
 }
 
 test "a spell counts from its own beginning to its end or the stage's" {
@@ -165,4 +165,25 @@ test "one long reading serves each stage that it reaches, whatever was read afte
   expect judge_stages(readings, [stage_of(0, 2), stage_of(3, 4), stage_of(4, 8)])
       .map(finding => finding.verdict)
     == [:within_limit(2h), :within_limit(1h), :too_long([hours(3, 8)])]
+}
+
+fn periods_since(since: Int) -> List<Period> {
+  judge_stages_since([], [stage_of(0, 2), stage_of(2, 4), stage_of(6, 8)], hour(since))
+    .map(finding => finding.stage.period)
+}
+
+test "a stage that has ended is left out, and one that's under way begins at the time asked about" {
+  expect periods_since(each(-1, 0)) == [hours(0, 2), hours(2, 4), hours(6, 8)]
+  expect periods_since(2) == [hours(2, 4), hours(6, 8)]
+  expect periods_since(3) == [hours(3, 4), hours(6, 8)]
+  expect periods_since(each(4, 5, 6)) == [hours(6, 8)]
+  expect periods_since(each(8, 9)).is_empty()
+}
+
+test "what's left of a stage is judged by the spells that reach into it, whole" {
+  stages = [stage_of(0, 2), stage_of(2, 7)]
+  expect verdicts_on(each("~dddd~~", "~????~~"), stages, hour(5)) == [:within_limit(none)]
+  expect verdicts_on("~dddd~~", stages, hour(each(2, 4))) == [:too_long([hours(1, 5)])]
+  expect verdicts_on("~???d~~", stages, hour(4)) == [:open([doubt(1, 5, 1h)])]
+  expect verdicts_on("~~ddd~~", stages, hour(4)) == [:within_limit(3h)]
 }

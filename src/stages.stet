@@ -3,6 +3,29 @@ part of dryness
 
 pub data Finding { stage: Stage, verdict: Verdict }
 
+// Leaves out the time before `since`. The earlier stages are still followed, because a spell that's
+// under way by then counts from its own beginning.
+pub fn judge_stages_since(
+  readings: [Sample<Depth>],
+  stages: [Stage],
+  since: Moment?,
+) -> List<Finding> {
+  proved require are_in_sequence(stages)
+
+  cutoff = since else return judge_stages(readings, stages)
+  judge_stages(readings, cut_at(stages, cutoff))
+    .filter(finding => cutoff < finding.stage.period.end)
+}
+
+// Cuts the stage that spans `cutoff` in two, if there is one.
+fn cut_at(stages: [Stage], cutoff: Moment) -> List<Stage> {
+  at = stages.find_where(stage => stage.period.start < cutoff < stage.period.end) else return stages
+  stage = stages[at]
+  earlier = Stage { ..stage, period: Period { start: stage.period.start, end: cutoff } }
+  later = Stage { ..stage, period: Period { start: cutoff, end: stage.period.end } }
+  stages[..at] + [earlier, later] + stages[at + 1..]
+}
+
 pub fn judge_stages(readings: [Sample<Depth>], stages: [Stage]) -> List<Finding> {
   proved require are_in_sequence(stages)
 
