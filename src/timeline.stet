@@ -79,6 +79,24 @@ pub fn build<T: Equal + Copy + Owned>(samples: [Sample<T>], whole: Period) -> Li
   sweep(samples.sorted_by(each => each.period.start), whole)
 }
 
+// Lays out all of the period before it cuts, so that a dispute names the same records as in
+// `build`.
+pub fn build_since<T: Equal + Copy + Owned>(
+  samples: [Sample<T>],
+  whole: Period,
+  since: Moment,
+) -> List<Stretch<T>> {
+  proved require whole.includes(since)
+  proved require every source in samples { whole.covers(source.period) }
+
+  var stretches = build(samples, whole)
+  first = stretches.find_where(stretch => since < stretch.period.end)
+    else panic("the stretches fill the period")
+  stretches.remove_range(0, first)
+  stretches[0].period = Period { start: since, end: stretches[0].period.end }
+  stretches
+}
+
 fn sweep<T: Equal + Copy + Owned>(samples: [Sample<T>], whole: Period) -> List<Stretch<T>> {
   proved require every source in samples { whole.covers(source.period) }
   proved require every later in 0..samples.size {

@@ -1,4 +1,4 @@
-import ./helpers { hours }
+import ./helpers { hour, hours }
 
 const position = Position { trace: 0, line: 1 }
 
@@ -52,6 +52,26 @@ test "a dispute names the records that disagree at that time, and not one that h
     stretch(1, 4, :disputed(witness(2, -7), witness(3, 40))),
     stretch(4, 5, :known(-7)),
   ]
+}
+
+test "a timeline since a time begins there, with what's left of the stretch that spans it" {
+  samples = [reading(0, 2, 40), reading(2, 5, -7)]
+  expect build_since(samples, hours(0, 7), hour(0)) == build(samples, hours(0, 7))
+  expect build_since(samples, hours(0, 7), hour(6)) == [stretch(6, 7, :unknown)]
+
+  start = each(2, 3)
+  expect build_since(samples, hours(0, 7), hour(start))
+    == [stretch(start, 5, :known(-7)), stretch(5, 7, :unknown)]
+}
+
+test "a dispute names the same records, whatever time it's shown from" {
+  samples = [
+    on_line(1, reading(2, 5, 1)),
+    on_line(2, reading(1, 5, 2)),
+    on_line(3, reading(0, 5, 3)),
+  ]
+  expect build_since(samples, hours(0, 5), hour(each(0..5))).last()?.state
+    == :disputed(witness(2, 2), witness(3, 3))
 }
 
 type StartHour = Int where 0 <= it <= 7
