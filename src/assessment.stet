@@ -4,8 +4,8 @@ import ./farm { Farm }
 import ./plan { Plan }
 import ./sample { Depth, Sample }
 
-// A field that isn't in the plan has no findings.
-pub data Assessment { field: Text, findings: List<Finding> }
+// A field has no findings if it isn't in the plan, or has no stages left.
+pub data Assessment { field: Text, is_planned: Bool, findings: List<Finding> }
 
 // Each field that's in the plan or has a record is there once, and no other is.
 spec fn has_each_field_once(assessments: [Assessment], farm: Farm, plan: Plan) -> Bool {
@@ -16,12 +16,12 @@ spec fn has_each_field_once(assessments: [Assessment], farm: Farm, plan: Plan) -
 }
 
 // Returns the fields in order of name.
-pub fn assess(farm: Farm, plan: Plan) -> List<Assessment> {
+pub fn assess(farm: Farm, plan: Plan, since: Moment?) -> List<Assessment> {
   claim has_each_field_once(result, farm, plan)
-  claim every assessed in result { assessed == assess_field(farm, plan, assessed.field) }
+  claim every assessed in result { assessed == assess_field(farm, plan, since, assessed.field) }
 
   names = field_names(farm, plan)
-  assessments = names.map(name => assess_field(farm, plan, name))
+  assessments = names.map(name => assess_field(farm, plan, since, name))
   prove every name: Text {
     assessments.count(assessed => assessed.field == name) == names.count_of(name)
   }
@@ -48,23 +48,30 @@ fn field_names(farm: Farm, plan: Plan) -> List<Text> {
   (recorded + unrecorded).sorted()
 }
 
-fn assess_field(farm: Farm, plan: Plan, name: Str) -> Assessment {
-  claim result.field == name
-  claim result.findings == dryness.judge_stages(farm.depths_of(name), plan.stages_of(name))
+fn assess_field(farm: Farm, plan: Plan, since: Moment?, name: Str) -> Assessment {
+  claim result.field == name and result.is_planned == plan.has_field(name)
+  claim result.findings
+    == dryness.judge_stages_since(farm.depths_of(name), plan.stages_of(name), since)
 
   readings = if farm.fields.get(name) is some(found) { found.depths[..] } else { [] }
-  Assessment { field: name, findings: dryness.judge_stages(readings, plan.stages_of(name)) }
+  stages = plan.stages_of(name)
+  findings = dryness.judge_stages_since(readings, stages, since)
+  Assessment { field: name, is_planned: not stages.is_empty(), findings }
 }
 
 // These are in the summary's order.
-pub type Answer = yes | open | no | not_in_plan
+pub type Answer = yes | open | no | no_stages_left | not_in_plan
 
 pub fn Assessment.answer(self) -> Answer {
   claim (result == :yes) == dryness.has_yes(@findings)
   claim (result == :no) == (@findings.size > 0 and dryness.is_all_no(@findings))
-  claim (result == :not_in_plan) == (@findings.size == 0)
+  claim (result == :no_stages_left) == (@findings.size == 0 and @is_planned)
+  claim (result == :not_in_plan) == (@findings.size == 0 and not @is_planned)
 
-  if @findings.is_empty() { return :not_in_plan }
+  if @findings.is_empty() {
+    return if @is_planned { :no_stages_left } else { :not_in_plan }
+  }
+
   if @findings.any(finding => finding.verdict is :too_long(_)) { return :yes }
   if @findings.any(finding => finding.verdict is :open(_)) { :open } else { :no }
 }
@@ -77,8 +84,8 @@ pub fn in_summary_order(assessments: [Assessment]) -> List<Assessment> {
 }
 
 // Rule 9 of NOTES.md.
-pub proof fn summary_has_each_field_once(farm: Farm, plan: Plan) {
-  claim if assess(farm, plan) returns assessments {
+pub proof fn summary_has_each_field_once(farm: Farm, plan: Plan, since: Moment?) {
+  claim if assess(farm, plan, since) returns assessments {
     has_each_field_once(in_summary_order(assessments), farm, plan)
   }
 }
@@ -96,7 +103,8 @@ pub proof fn cutting_a_stage_keeps_the_answer(
 
   claim if dryness.judge_stages(readings, before) returns was
       and dryness.judge_stages(readings, after) returns now {
-    Assessment { field, findings: was }.answer() == Assessment { field, findings: now }.answer()
+    Assessment { field, is_planned: true, findings: was }.answer()
+      == Assessment { field, is_planned: true, findings: now }.answer()
   }
 
   dryness.cutting_keeps_the_verdicts(readings, before, after, at)

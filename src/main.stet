@@ -3,7 +3,7 @@ import io
 import printf
 import ./dryness { Limit }
 import ./farm { Farm }
-import ./period { WholeMinutes }
+import ./period { WholeMinutes, parse_time }
 import ./plan { Plan }
 import ./record
 import ./report
@@ -15,18 +15,22 @@ data Options {
   limit: Depth?,           // the lowest safe depth in mm, such as -150 for 150 mm below the surface
   max_dry: WholeMinutes?,  // how long the water may stay below that, such as 36h or 2d
   plan: cli.File?,         // gives each growth stage its own limit, in place of those two
+  since: TimeWord?,        // shows only what happened from then on, such as 2026-06-08T00:00
 }
   where plan is none or (limit is none and max_dry is none),
     "--plan can't be given with --limit or --max-dry",
     (limit is none) == (max_dry is none), "--limit and --max-dry have to be given together"
 
 type Traces = List<cli.FileOrDash> where it.size > 0
+type TimeWord = Text where parse_time(it) is not none, "has to be a time such as 2026-06-01T06:30"
 
 Options is cli.Cli {
-  traces as "TRACE", limit as "--limit MM", plan as "--plan FILE"
+  traces as "TRACE", limit as "--limit MM", plan as "--plan FILE", since as "--since TIME"
 }
 
 fn Options.dry_limit(self) -> Limit? { Limit { depth: try @limit, max_dry: try @max_dry } }
+
+fn Options.since_time(self) -> Moment? { parse_time(try @since) }
 
 type BadLine { file: Text, number: Int, fault: plan.Fault }
 
@@ -73,8 +77,8 @@ fn main() -> u8 {
   names = options.traces.map(file => printf.replace_control_chars(file.text()))
   farm = read_traces(options.traces, names) catch e { return io.report(2, "paddy: {e}") }
   output = match crop_plan {
-    some(given) => report.text_under_plan(farm, given, names)
-    none => report.text(farm, options.dry_limit(), names)
+    some(given) => report.text_under_plan(farm, given, options.since_time(), names)
+    none => report.text(farm, options.dry_limit(), options.since_time(), names)
   }
 
   io.with_stdout(add => add(output)) catch e {

@@ -29,6 +29,13 @@ pub fn Period.until(self, cutoff: Moment) -> Period {
   Period { start: @start, end: min(@end, cutoff) }
 }
 
+// Returns the part of the period from `cutoff` on.
+pub fn Period.since(self, cutoff: Moment) -> Period {
+  require cutoff < @end
+
+  Period { start: max(@start, cutoff), end: @end }
+}
+
 // Returns the time that's in both.
 pub fn Period.shared_with(self, other: Period) -> Period {
   require @start < other.end and other.start < @end
@@ -69,7 +76,7 @@ pub fn parse_time(word: Str) -> Moment? {
   (try time.Date.parse(date)).at(try time.TimeOfDay.parse(clock))
 }
 
-fn time_text(moment: Moment) -> Text {
+pub fn time_text(moment: Moment) -> Text {
   clock = time.time_of_day(moment)
   "{time.date(moment)} {clock.hour.zero_pad(2)}:{clock.minute.zero_pad(2)}"
 }

@@ -2,19 +2,19 @@
 import ./assessment { Assessment }
 import ./dryness { Doubt, Limit, Verdict }
 import ./farm { Farm }
-import ./period { Period, length_text }
+import ./period { Period, length_text, time_text }
 import ./plan { Plan }
 import ./sample { Depth, GateState }
 import ./timeline { State, Stretch, Witness }
 
-pub fn text(farm: Farm, limit: Limit?, trace_names: [Text]) -> Text {
-  parts = farm.fields.keys().sorted().map(name => field_text(farm, name, limit, trace_names))
+pub fn text(farm: Farm, limit: Limit?, since: Moment?, trace_names: [Text]) -> Text {
+  parts = farm.fields.keys().sorted().map(name => field_text(farm, name, limit, since, trace_names))
   whole_text(parts, farm)
 }
 
-pub fn text_under_plan(farm: Farm, plan: Plan, trace_names: [Text]) -> Text {
-  assessments = assessment.assess(farm, plan)
-  var parts = assessments.map(assessed => assessed_text(farm, assessed, trace_names))
+pub fn text_under_plan(farm: Farm, plan: Plan, since: Moment?, trace_names: [Text]) -> Text {
+  assessments = assessment.assess(farm, plan, since)
+  var parts = assessments.map(assessed => assessed_text(farm, assessed, since, trace_names))
   if not assessments.is_empty() { parts.push(summary_text(assessments)) }
   whole_text(parts, farm)
 }
@@ -29,32 +29,37 @@ fn whole_text(take parts: List<Text>, farm: Farm) -> Text {
   parts.join("\n")
 }
 
-fn field_text(farm: Farm, name: Str, limit: Limit?, trace_names: [Text]) -> Text {
+fn field_text(farm: Farm, name: Str, limit: Limit?, since: Moment?, trace_names: [Text]) -> Text {
   field = farm.fields[name]
   whole = field.period()
-  water = timeline.build(field.depths, whole)
-  var output = "Field {name}, {whole}\n" + section("Water", water_rows(water, trace_names))
+  if since is some(cutoff) and whole.end <= cutoff {
+    return "Field {name}, no records since {time_text(cutoff)}\n"
+  }
+
+  shown = whole.since(since else whole.start)
+  water = timeline.build_since(field.depths, whole, shown.start)
+  var output = "Field {name}, {shown}\n" + section("Water", water_rows(water, trace_names))
   for gate in field.gates.keys().sorted() {
-    stretches = timeline.build(field.gates[gate], whole)
+    stretches = timeline.build_since(field.gates[gate], whole, shown.start)
     output += section("Gate {gate}", gate_rows(stretches, trace_names))
   }
 
   if limit is some(given) {
-    verdict = dryness.judge(field.depths, whole, whole.start, given)
+    verdict = dryness.judge(field.depths, whole, shown.start, given)
     output += verdict_text(verdict, given)
 
     // Losing a field's first or last records shortens its period, and so leaves no gap to see.
     if verdict is :within_limit(_) and farm.damaged_count > 0 {
-      output += "    That covers only {whole}. A damaged record may hide a spell outside it.\n"
+      output += "    That covers only {shown}. A damaged record may hide a spell outside it.\n"
     }
   }
 
   output
 }
 
-fn assessed_text(farm: Farm, assessed: Assessment, trace_names: [Text]) -> Text {
+fn assessed_text(farm: Farm, assessed: Assessment, since: Moment?, trace_names: [Text]) -> Text {
   var output = if farm.fields.has(assessed.field) {
-    field_text(farm, assessed.field, none, trace_names)
+    field_text(farm, assessed.field, none, since, trace_names)
   } else {
     "Field {assessed.field}, no records\n"
   }
@@ -84,6 +89,7 @@ fn answer_text(assessed: Assessment) -> Text {
     :yes => "YES in {too_dry}; OPEN in {in_doubt}"
     :open => "OPEN in {in_doubt}"
     :no => "NO"
+    :no_stages_left => "no stages left"
     :not_in_plan => "not in the plan"
   }
 }

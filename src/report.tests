@@ -49,7 +49,7 @@ test "each hour is printed once, as the intact records describe it" (records: Li
   }
 
   expect logged_farm.damaged_count == records.count(logged => logged.is_cut_short)
-  printed = text(logged_farm, none, ["trace"])
+  printed = text(logged_farm, none, none, ["trace"])
   for hour in 0..13 {
     labels = printed_labels(printed, hour)
     expect labels.size <= 1
@@ -74,7 +74,7 @@ test "the whole report is the model's, for several fields, steps and gates" (
 ) {
   records = if each(false, true) { model.crowded(drawn) } else { drawn }
   limit = question.map(asked => Limit { depth: asked.depth, max_dry: 1m * asked.minutes() })
-  printed = text(farm_of(records), limit, model.trace_names)
+  printed = text(farm_of(records), limit, none, model.trace_names)
   expect model.with_disputes_checked(printed, records) == model.expected_report(records, question)
 }
 
@@ -82,6 +82,6 @@ test "the whole report under a plan is the model's" (drawn: model.Records, crops
   records = if each(false, true) { model.crowded(drawn) } else { drawn }
   var drawn_plan = Plan.new()
   for line in model.plan_text(crops).lines() { drawn_plan.add_line(line) }
-  printed = text_under_plan(farm_of(records), drawn_plan, model.trace_names)
+  printed = text_under_plan(farm_of(records), drawn_plan, none, model.trace_names)
   expect model.with_disputes_checked(printed, records) == model.expected_plan_report(records, crops)
 }
