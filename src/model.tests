@@ -47,7 +47,7 @@ pub fn crowded(records: [Logged]) -> List<Logged> {
 }
 
 fn Logged.line(self) -> Text {
-  head = "{field_names[@field]} {time_text(@start).replace(" ", "T")}"
+  head = "{field_names[@field]} {time_word(@start)}"
   body = match @subject {
     :water(step, readings) => "D {head} {step * slot_minutes} "
       + readings.map(reading => if reading is some(depth) { "{depth}" } else { "?" }).join(" ")
@@ -151,6 +151,13 @@ fn time_text(slot: Int) -> Text {
   "2026-06-{(1 + minutes / 1440).zero_pad(2)} {(minutes % 1440 / 60).zero_pad(2)}:{(minutes % 60).zero_pad(2)}"
 }
 
+// The first slot that's shown. At 0 that's all of them, as if there were no --since.
+pub type SinceSlot = Int where 0 <= it <= 16
+
+pub fn time_word(slot: Int) -> Text { time_text(slot).replace(" ", "T") }
+
+fn reaches(run: [Slot], since: Int) -> Bool { run.any(slot => slot.number >= since) }
+
 fn minutes_text(minutes: Int) -> Text {
   if minutes == 0 { return "0m" }
   var parts = List<Text>()
@@ -197,9 +204,9 @@ fn Question.is_wet(self, slot: Slot) -> Bool {
   slot.depths().min() is some(least) and least >= @depth
 }
 
-fn doubt_rows(water: [Slot], question: Question) -> List<Text> {
+fn doubt_rows(water: [Slot], since: Int, question: Question) -> List<Text> {
   water.split_where(slot => question.is_wet(slot)).filter_map(run => {
-    if run.is_empty() { return none }
+    if not reaches(run, since) { return none }
     dry_count = run.count(slot => question.is_dry(slot))
     is_first = run.first() == water.first()
     is_last = run.last() == water.last()
@@ -219,15 +226,16 @@ fn Question.text(self) -> Text {
 }
 
 // `warning` is what follows a NO.
-fn answer_lines(water: [Slot], question: Question, warning: [Text]) -> List<Text> {
+fn answer_lines(water: [Slot], since: Int, question: Question, warning: [Text]) -> List<Text> {
   asked = question.text()
-  spells = water.split_where(slot => not question.is_dry(slot))
+  spells =
+    water.split_where(slot => not question.is_dry(slot)).filter(spell => reaches(spell, since))
   too_dry = spells
     .filter(spell => question.is_too_long(spell))
     .map(spell => row(spell[0].number, spell.size, "too dry all measured"))
   if not too_dry.is_empty() { return ["{asked} YES"] + too_dry }
 
-  doubts = doubt_rows(water, question)
+  doubts = doubt_rows(water, since, question)
   if not doubts.is_empty() { return ["{asked} OPEN"] + doubts }
 
   longest = spells.map(spell => spell.size).max() else 0
@@ -245,6 +253,10 @@ fn span_of(facts: [Fact]) -> (Int, Int)? {
 }
 
 fn field_lines(field: Str, facts: [Fact], start: Int, end: Int) -> List<Text> {
+  if end <= start {
+    return ["Field {field}, no records since {time_text(start)}"]
+  }
+
   var lines: List<Text> = ["Field {field}, {time_text(start)} to {time_text(end)}", "Water"]
   lines += timeline_rows(slots_of(facts, none, start, end))
   for gate in gate_names {
@@ -256,21 +268,21 @@ fn field_lines(field: Str, facts: [Fact], start: Int, end: Int) -> List<Text> {
   lines
 }
 
-pub fn expected_report(records: [Logged], question: Question?) -> List<Text> {
+pub fn expected_report(records: [Logged], question: Question?, since: Int = 0) -> List<Text> {
   all_facts = facts_in(records)
   var parts = List<List<Text>>()
   for field in field_names {
     facts = all_facts.filter(fact => fact.field == field)
     (start, end) = span_of(facts) else continue
-    var lines = field_lines(field, facts, start, end)
-    if question is some(asked) {
+    var lines = field_lines(field, facts, max(start, since), end)
+    if question is some(asked) and since < end {
       var warning = List<Text>()
       if records.any(logged => logged.flaw is not none) {
-        period = "{time_text(start)} to {time_text(end)}"
+        period = "{time_text(max(start, since))} to {time_text(end)}"
         warning.push("That covers only {period}. A damaged record may hide a spell outside it.")
       }
 
-      lines += answer_lines(slots_of(facts, none, start, end), asked, warning)
+      lines += answer_lines(slots_of(facts, none, start, end), since, asked, warning)
     }
 
     parts.push(lines)
@@ -321,7 +333,7 @@ pub fn plan_text(crops: Crops) -> Text {
   var lines = List<Text>()
   for at, field in planned_names {
     for stage in crops.stages_of(at) {
-      times = [stage.start, stage.end].map(slot => time_text(slot).replace(" ", "T")).join(" ")
+      times = [stage.start, stage.end].map(slot => time_word(slot)).join(" ")
       lines.push(
         "{field} {stage.name} {times} {stage.question.depth} {stage.question.minutes()}m\n"
       )
@@ -371,8 +383,9 @@ fn stage_answer(facts: [Fact], stages: [Stage], stage: Stage) -> (Text, List<Tex
 }
 
 // Each answer is a word and its stage's name.
-fn summary_of(answers: [(Text, Text)]) -> Text {
-  if answers.is_empty() { return "not in the plan" }
+fn summary_of(answers: [(Text, Text)], stages: [Stage]) -> Text {
+  if stages.is_empty() { return "not in the plan" }
+  if answers.is_empty() { return "no stages left" }
   var lists = List<Text>()
   for word in ["YES", "OPEN"] {
     names = answers.filter(answer => answer.0 == word).map(answer => answer.1)
@@ -382,7 +395,7 @@ fn summary_of(answers: [(Text, Text)]) -> Text {
   if lists.is_empty() { "NO" } else { lists.join("; ") }
 }
 
-pub fn expected_plan_report(records: [Logged], crops: Crops) -> List<Text> {
+pub fn expected_plan_report(records: [Logged], crops: Crops, since: Int = 0) -> List<Text> {
   all_facts = facts_in(records)
   var parts = List<List<Text>>(), summaries = List<Text>()
   for at, field in planned_names {
@@ -390,22 +403,24 @@ pub fn expected_plan_report(records: [Logged], crops: Crops) -> List<Text> {
     stages = crops.stages_of(at)
     if facts.is_empty() and stages.is_empty() { continue }
     var lines: List<Text> = match span_of(facts) {
-      some((start, end)) => field_lines(field, facts, start, end)
+      some((start, end)) => field_lines(field, facts, max(start, since), end)
       none => ["Field {field}, no records"]
     }
 
     var answers = List<(Text, Text)>()
-    for stage in stages {
+    for planned in stages {
+      if planned.end <= since { continue }
+      stage = Stage { ..planned, start: max(planned.start, since) }
       (word, answer) = stage_answer(facts, stages, stage)
       lines += ["Stage {stage.name}, {time_text(stage.start)} to {time_text(stage.end)}"] + answer
       answers.push((word, stage.name))
     }
 
     parts.push(lines)
-    summaries.push("{field}: {summary_of(answers)}")
+    summaries.push("{field}: {summary_of(answers, stages)}")
   }
 
-  ranked = [": YES", ": OPEN", ": NO", ": not"].flat_map(
+  ranked = [": YES", ": OPEN", ": NO", ": no stages", ": not"].flat_map(
     answer => summaries.filter(summary => summary.contains(answer))
   )
   if not parts.is_empty() { parts.push(["Too dry under the plan?"] + ranked) }

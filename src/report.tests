@@ -1,5 +1,6 @@
-import ./helpers { sealed }
+import ./helpers { hour, sealed }
 import ./model
+import ./period { parse_time }
 import ./sample { Position }
 
 type StartHour = Int where 0 <= it <= 9
@@ -68,20 +69,66 @@ fn farm_of(records: [model.Logged]) -> Farm {
   drawn_farm
 }
 
+fn limit_of(asked: model.Question) -> Limit {
+  Limit { depth: asked.depth, max_dry: 1m * asked.minutes() }
+}
+
 test "the whole report is the model's, for several fields, steps and gates" (
   drawn: model.Records,
   question: model.Question?,
 ) {
   records = if each(false, true) { model.crowded(drawn) } else { drawn }
-  limit = question.map(asked => Limit { depth: asked.depth, max_dry: 1m * asked.minutes() })
+  limit = question.map(asked => limit_of(asked))
   printed = text(farm_of(records), limit, none, model.trace_names)
   expect model.with_disputes_checked(printed, records) == model.expected_report(records, question)
 }
 
-test "the whole report under a plan is the model's" (drawn: model.Records, crops: model.Crops) {
-  records = if each(false, true) { model.crowded(drawn) } else { drawn }
+fn plan_of(crops: model.Crops) -> Plan {
   var drawn_plan = Plan.new()
   for line in model.plan_text(crops).lines() { drawn_plan.add_line(line) }
-  printed = text_under_plan(farm_of(records), drawn_plan, none, model.trace_names)
+  drawn_plan
+}
+
+test "the whole report under a plan is the model's" (drawn: model.Records, crops: model.Crops) {
+  records = if each(false, true) { model.crowded(drawn) } else { drawn }
+  printed = text_under_plan(farm_of(records), plan_of(crops), none, model.trace_names)
   expect model.with_disputes_checked(printed, records) == model.expected_plan_report(records, crops)
+}
+
+test "the whole report since a time is the model's" (
+  drawn: model.Records,
+  question: model.Question?,
+  since: model.SinceSlot,
+) {
+  records = if each(false, true) { model.crowded(drawn) } else { drawn }
+  limit = question.map(asked => limit_of(asked))
+  printed = text(farm_of(records), limit, parse_time(model.time_word(since)), model.trace_names)
+  expect model.with_disputes_checked(printed, records)
+    == model.expected_report(records, question, since)
+}
+
+test "the whole report under a plan since a time is the model's" (
+  drawn: model.Records,
+  crops: model.Crops,
+  since: model.SinceSlot,
+) {
+  records = if each(false, true) { model.crowded(drawn) } else { drawn }
+  cutoff = parse_time(model.time_word(since))
+  printed = text_under_plan(farm_of(records), plan_of(crops), cutoff, model.trace_names)
+  expect model.with_disputes_checked(printed, records)
+    == model.expected_plan_report(records, crops, since)
+}
+
+test "a time before every record and stage changes no byte of the report" (
+  records: model.Records,
+  question: model.Question?,
+  crops: model.Crops,
+) {
+  early = hour(0) - 1m
+  drawn_farm = farm_of(records)
+  limit = question.map(asked => limit_of(asked))
+  expect text(drawn_farm, limit, early, model.trace_names)
+    == text(drawn_farm, limit, none, model.trace_names)
+  expect text_under_plan(drawn_farm, plan_of(crops), early, model.trace_names)
+    == text_under_plan(drawn_farm, plan_of(crops), none, model.trace_names)
 }
