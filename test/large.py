@@ -46,14 +46,14 @@ assert damaged.returncode == 1 and damaged.stderr.count("damaged record") == 100
 
 
 # Each stage is (field, first minute, minute after its last, limit and max-dry).
-def run_plan(bodies, stages):
+def run_plan(bodies, stages, options=()):
     def time(minute):
         return f"{datetime.datetime(2026, 1, 1) + datetime.timedelta(minutes=minute):%Y-%m-%dT%H:%M}"
 
     with open("large.plan", "w") as plan:
         for field, start, end, limit in stages:
             plan.write(f"{field} s {time(start)} {time(end)} {limit}\n")
-    done = run(bodies, options=("--plan", "large.plan"))
+    done = run(bodies, options=("--plan", "large.plan", *options))
     assert (done.returncode, done.stderr) == (0, "")
     return done.stdout
 
@@ -82,3 +82,20 @@ assert overlapped.count("too dry") == 1 and "100d  too dry" in overlapped
 
 unrecorded = run_plan([], ((f"f{field}", 0, 60, "0 1h") for field in range(100_000)))
 assert unrecorded.count(", no records\n") == unrecorded.count(": NO\n") == 100_000
+
+# The year's last week is asked about from the third of its dry days.
+last_week = run(
+    (day_record(field, day) for day in range(364) for field in range(50)),
+    options=("--limit", "-150", "--max-dry", "2d", "--since", "2026-12-27T00:00"),
+)
+assert (last_week.returncode, last_week.stderr) == (0, "")
+assert last_week.stdout.count("underground") == last_week.stdout.count("1d  underground") == 50
+assert last_week.stdout.count("3d  too dry") == last_week.stdout.count("2d measured dry, 1d in gaps") == 25
+
+# One spell runs through 200,000 stages, and only the last minute of the last one is left.
+last_minute = run_plan(
+    ["D a 2026-01-01T00:00 1" + " -200" * 1_440_000],
+    (("a", at * 5, at * 5 + 5, "0 2d") for at in range(200_000)),
+    options=("--since", "2027-11-26T10:39"),
+)
+assert last_minute.count("Stage s") == 1 and "694d 10h 40m  too dry" in last_minute
