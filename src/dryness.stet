@@ -281,8 +281,8 @@ fn measured_spells(water: [Stretch<Moisture>], since: Moment, max_dry: Duration)
     every stretch in water { stretch.period.end <= since or not reads_dry(stretch) }
   }
 
-  runs = runs_of(water.map(stretch => is_dry(stretch)))
-  runs.map(run => run.period(water)).filter(spell => since < spell.end)
+  runs = runs_since(water.map(stretch => is_dry(stretch)), water, since)
+  runs.map(run => run.period(water))
 }
 
 fn doubtful_runs(water: [Stretch<Moisture>], since: Moment, max_dry: Duration) -> List<Run> {
@@ -296,16 +296,16 @@ fn doubtful_runs(water: [Stretch<Moisture>], since: Moment, max_dry: Duration) -
     if is_doubtful(water, first, last, since, max_dry) { result.has(Run { first, last }) }
   }
 
-  runs = runs_of(water.map(stretch => may_be_dry(stretch)))
+  runs = runs_since(water.map(stretch => may_be_dry(stretch)), water, since)
 
   // A time with no wet reading lies within one run.
   prove every first: Int, last: Int {
-    if 0 <= first <= last < water.size and never_wet(water, first, last) {
+    if 0 <= first <= last and ends_after(water, last, since) and never_wet(water, first, last) {
       any run in runs { run.first <= first and last <= run.last }
     }
   }
 
-  runs.filter(run => since < run.period(water).end and leaves_doubt(run, water, max_dry))
+  runs.filter(run => leaves_doubt(run, water, max_dry))
 }
 
 fn is_dry(stretch: Stretch<Moisture>) -> Bool { stretch.state is :known(:dry) }
@@ -370,6 +370,19 @@ spec fn are_apart(runs: [Run]) -> Bool {
   every later in 0..runs.size {
     every at in 0..later { runs[at].last < runs[later].first }
   }
+}
+
+// Returns the runs of flagged stretches that end after `since`, each from its own beginning.
+fn runs_since(flags: [Bool], water: [Stretch<Moisture>], since: Moment) -> List<Run> {
+  proved require flags.size == water.size, is_ascending(water)
+
+  claim are_apart(result)
+  claim every run in result { run.is_whole(flags) and ends_after(water, run.last, since) }
+  claim every at, flag in flags {
+    if flag and ends_after(water, at, since) { is_in_a_run(result, at) }
+  }
+
+  runs_of(flags).filter(run => since < water[run.last].period.end)
 }
 
 // Returns the runs of true flags, each as long as it can be.

@@ -183,6 +183,8 @@ proof fn timeline_agrees_with_readings(
       shows_long_spell(water, since, limit.max_dry)
     }
   } by {
+    prove is_measured_dry(readings, spell.start, limit)
+      and is_measured_dry(readings, spell.end - 1us, limit)
     long_spell_is_shown(readings, water, whole, since, spell, limit)
   }
 
@@ -198,9 +200,44 @@ proof fn timeline_agrees_with_readings(
     long_spell_is_shown(readings, water, whole, since, spell, limit)
   }
 
-  // The first and last stretches say what was measured at the period's ends.
-  prove water[0].period.includes(whole.start)
-    and water[water.size - 1].period.includes(whole.end - 1us)
+  beginning_was_read(readings, water, whole, since, limit)
+
+  // The last stretch says what was measured at the period's end.
+  prove water[water.size - 1].period.includes(whole.end - 1us)
+}
+
+proof fn beginning_was_read(
+  readings: [Sample<Depth>],
+  water: [Stretch<Moisture>],
+  whole: Period,
+  since: Moment,
+  limit: Limit,
+) {
+  require timeline.fills(water, whole.start, whole.end), follows_readings(water, readings, limit)
+  require whole.includes(since)
+
+  claim (any last: Int { ends_after(water, last, since) and never_wet(water, 0, last) })
+    == not any moment: Moment {
+      whole.start <= moment <= since and is_measured_wet(readings, moment, limit)
+    }
+
+  prove is_ascending(water)
+
+  spec current = index_at(water, since)
+  prove ends_after(water, current, since)
+  prove every at in 0..=current {
+    whole.start <= water[at].period.start <= since
+      and reads_wet(water[at]) == is_measured_wet(readings, water[at].period.start, limit)
+  }
+
+  prove every moment: Moment {
+    if whole.start <= moment <= since and never_wet(water, 0, current) {
+      not is_measured_wet(readings, moment, limit)
+    }
+  } by {
+    spec at = index_at(water, moment)
+    prove at <= current and water[at].period.includes(moment)
+  }
 }
 
 proof fn span_was_read(
