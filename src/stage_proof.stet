@@ -83,6 +83,31 @@ proof fn measured_spells_are_possible(season: Season, stage: Stage) {
   claim if season.has_long_spell(stage, :measured) { season.has_long_spell(stage, :possible) }
 }
 
+proof fn cutting_keeps_the_spells(whole: Season, cut: Season) {
+  require whole.readings == cut.readings
+  require cut.stages == whole.stages or any at: Int { is_cut(whole.stages, cut.stages, at) }
+
+  claim every verdict: Verdict, stage: Stage {
+    if cut.decides(verdict, stage) { whole.decides(verdict, stage) }
+  }
+
+  claim every verdict: Verdict, stage: Stage {
+    if cut.explains(verdict, stage) { whole.explains(verdict, stage) }
+  }
+
+  prove every moment: Moment, kind: SpellKind {
+    whole.is_dry(moment, kind) == cut.is_dry(moment, kind)
+  }
+
+  prove every period: Period, kind: SpellKind {
+    whole.is_dry_throughout(period, kind) == cut.is_dry_throughout(period, kind)
+  }
+
+  prove every period: Period, stage: Period, kind: SpellKind {
+    whole.is_stage_spell(period, stage, kind) == cut.is_stage_spell(period, stage, kind)
+  }
+}
+
 spec fn Season.has_any_long_spell(self, kind: SpellKind) -> Bool {
   opaque
 

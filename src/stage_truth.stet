@@ -93,6 +93,30 @@ spec fn Season.explains(self, verdict: Verdict, stage: Stage) -> Bool {
   }
 }
 
+// `rest` is the part of the stage from `since` on, or all of it if that's none.
+spec fn is_rest_of(rest: Stage, stage: Stage, since: Moment?) -> Bool {
+  rest.name == stage.name
+    and rest.limit == stage.limit
+    and rest.period.start == max(stage.period.start, since else stage.period.start)
+    and rest.period.end == stage.period.end
+}
+
+// The findings are about what's left of each stage that ends after `since`, once each and in order.
+spec fn are_remaining(findings: [Finding], stages: [Stage], since: Moment?) -> Bool {
+  (every later in 0..findings.size {
+    every at in 0..later {
+      findings[at].stage.period.end <= findings[later].stage.period.start
+    }
+  })
+    and (every finding in findings {
+      any stage in stages { is_rest_of(finding.stage, stage, since) }
+    })
+    and every stage in stages {
+      (since is some(cutoff) and stage.period.end <= cutoff)
+        or any finding in findings { is_rest_of(finding.stage, stage, since) }
+    }
+}
+
 // Each moment of the period is in a stage, and the water was really below that stage's limit.
 spec fn was_dry_in_stages(period: Period, truth: Truth, stages: [Stage]) -> Bool {
   every moment: Moment {
@@ -112,10 +136,15 @@ spec fn was_too_long(spell: Period, truth: Truth, stages: [Stage], stage: Stage)
 
 // Rule 7 of NOTES.md. Whatever the water did in the gaps, each spell under a stage's YES happened,
 // and under a NO none was too long by the stage's end.
-pub proof fn no_gap_overturns_a_stage(readings: [Sample<Depth>], stages: [Stage], truth: Truth) {
+pub proof fn no_gap_overturns_a_stage(
+  readings: [Sample<Depth>],
+  stages: [Stage],
+  since: Moment?,
+  truth: Truth,
+) {
   require are_in_sequence(stages), is_true_where_read(readings, truth)
 
-  claim if judge_stages(readings, stages) returns findings {
+  claim if judge_stages_since(readings, stages, since) returns findings {
     every finding in findings {
       if finding.verdict is :too_long(spells) {
         spells.size > 0
@@ -124,7 +153,7 @@ pub proof fn no_gap_overturns_a_stage(readings: [Sample<Depth>], stages: [Stage]
     }
   }
 
-  claim if judge_stages(readings, stages) returns findings {
+  claim if judge_stages_since(readings, stages, since) returns findings {
     every finding in findings {
       if finding.verdict is :within_limit(_) {
         every spell: Period { not was_too_long(spell, truth, stages, finding.stage) }

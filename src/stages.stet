@@ -12,13 +12,36 @@ pub fn judge_stages_since(
 ) -> List<Finding> {
   proved require are_in_sequence(stages)
 
+  claim are_remaining(result, stages, since)
+  claim every finding in result {
+    Season { readings, stages }.decides(finding.verdict, finding.stage)
+      and Season { readings, stages }.explains(finding.verdict, finding.stage)
+  }
+
   cutoff = since else return judge_stages(readings, stages)
-  judge_stages(readings, cut_at(stages, cutoff))
-    .filter(finding => cutoff < finding.stage.period.end)
+  pieces = cut_at(stages, cutoff)
+  proof cutting_keeps_the_spells(Season { readings, stages }, Season { readings, stages: pieces })
+  judge_stages(readings, pieces).filter(finding => cutoff < finding.stage.period.end)
 }
 
 // Cuts the stage that spans `cutoff` in two, if there is one.
 fn cut_at(stages: [Stage], cutoff: Moment) -> List<Stage> {
+  proved require are_in_sequence(stages)
+
+  claim are_in_sequence(result)
+  claim result == stages or any at: Int { is_cut(stages, result, at) }
+  claim every piece in result {
+    if cutoff < piece.period.end {
+      any stage in stages { is_rest_of(piece, stage, cutoff) }
+    }
+  }
+
+  claim every stage in stages {
+    if cutoff < stage.period.end {
+      any piece in result { is_rest_of(piece, stage, cutoff) }
+    }
+  }
+
   at = stages.find_where(stage => stage.period.start < cutoff < stage.period.end) else return stages
   stage = stages[at]
   earlier = Stage { ..stage, period: Period { start: stage.period.start, end: cutoff } }

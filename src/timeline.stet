@@ -89,6 +89,18 @@ pub fn build_since<T: Equal + Copy + Owned>(
   proved require whole.includes(since)
   proved require every source in samples { whole.covers(source.period) }
 
+  claim fills(result, since, whole.end)
+  claim every stretch in result { is_faithful(stretch, samples) }
+
+  // Rule 10 of NOTES.md.
+  claim if build(samples, whole) returns uncut {
+    every stretch in result {
+      any original in uncut {
+        original.period.covers(stretch.period) and original.state == stretch.state
+      }
+    }
+  }
+
   var stretches = build(samples, whole)
   first = stretches.find_where(stretch => since < stretch.period.end)
     else panic("the stretches fill the period")
