@@ -97,15 +97,16 @@ pub proof fn cutting_a_stage_keeps_the_answer(
   before: [Stage],
   after: [Stage],
   at: Int,
+  since: Moment?,
 ) {
   require dryness.are_in_sequence(before), dryness.are_in_sequence(after)
   require dryness.is_cut(before, after, at)
 
-  claim if dryness.judge_stages(readings, before) returns was
-      and dryness.judge_stages(readings, after) returns now {
+  claim if dryness.judge_stages_since(readings, before, since) returns was
+      and dryness.judge_stages_since(readings, after, since) returns now {
     Assessment { field, is_planned: true, findings: was }.answer()
       == Assessment { field, is_planned: true, findings: now }.answer()
   }
 
-  dryness.cutting_keeps_the_verdicts(readings, before, after, at)
+  dryness.cutting_keeps_the_verdicts(readings, before, after, at, since)
 }

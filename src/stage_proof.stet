@@ -108,21 +108,62 @@ proof fn cutting_keeps_the_spells(whole: Season, cut: Season) {
   }
 }
 
-spec fn Season.has_any_long_spell(self, kind: SpellKind) -> Bool {
-  opaque
-
-  any stage in @stages { @has_long_spell(stage, kind) }
+// The spell ends within the stage and after `since`, and is longer than the stage allows.
+spec fn counts_against(spell: Period, stage: Stage, since: Moment?) -> Bool {
+  stage.period.start < spell.end <= stage.period.end
+    and (if since is some(cutoff) { cutoff < spell.end })
+    and spell.length() > stage.limit.max_dry
 }
 
-proof fn cutting_keeps_long_spells(whole: Season, cut: Season, at: Int, kind: SpellKind) {
+spec fn Season.has_any_long_spell(self, since: Moment?, kind: SpellKind) -> Bool {
+  opaque
+
+  any spell: Period {
+    @is_dry_throughout(spell, kind) and any stage in @stages { counts_against(spell, stage, since) }
+  }
+}
+
+proof fn findings_show_long_spells(season: Season, since: Moment?) {
+  claim every findings: List<Finding> {
+    if are_remaining(findings, season.stages, since)
+        and (every finding in findings { season.decides(finding.verdict, finding.stage) }) {
+      has_yes(findings) == season.has_any_long_spell(since, :measured)
+        and is_all_no(findings) == not season.has_any_long_spell(since, :possible)
+    }
+  } by {
+    remaining_stages_have_the_long_spells(season, findings, since, :measured)
+    remaining_stages_have_the_long_spells(season, findings, since, :possible)
+  }
+}
+
+proof fn remaining_stages_have_the_long_spells(
+  season: Season,
+  findings: [Finding],
+  since: Moment?,
+  kind: SpellKind,
+) {
+  require are_remaining(findings, season.stages, since)
+
+  claim season.has_any_long_spell(since, kind)
+    == any finding in findings { season.has_long_spell(finding.stage, kind) }
+}
+
+proof fn cutting_keeps_long_spells(
+  whole: Season,
+  cut: Season,
+  at: Int,
+  since: Moment?,
+  kind: SpellKind,
+) {
   require whole.readings == cut.readings, is_cut(whole.stages, cut.stages, at)
 
-  claim whole.has_any_long_spell(kind) == cut.has_any_long_spell(kind)
+  claim whole.has_any_long_spell(since, kind) == cut.has_any_long_spell(since, kind)
 
   prove every moment: Moment { whole.is_dry(moment, kind) == cut.is_dry(moment, kind) }
 
   // A spell ends within the stage just when it ends within one of the halves.
-  prove whole.has_long_spell(whole.stages[at], kind)
-    == (whole.has_long_spell(cut.stages[at], kind)
-      or whole.has_long_spell(cut.stages[at + 1], kind))
+  prove every spell: Period {
+    (any stage in whole.stages { counts_against(spell, stage, since) })
+      == any stage in cut.stages { counts_against(spell, stage, since) }
+  }
 }

@@ -198,16 +198,19 @@ pub proof fn cutting_keeps_the_verdicts(
   before: [Stage],
   after: [Stage],
   at: Int,
+  since: Moment?,
 ) {
   require are_in_sequence(before), are_in_sequence(after), is_cut(before, after, at)
 
-  claim if judge_stages(readings, before) returns was
-      and judge_stages(readings, after) returns now {
+  claim if judge_stages_since(readings, before, since) returns was
+      and judge_stages_since(readings, after, since) returns now {
     has_yes(was) == has_yes(now) and is_all_no(was) == is_all_no(now)
   }
 
   spec whole = Season { readings, stages: before }
   spec cut = Season { readings, stages: after }
-  cutting_keeps_long_spells(whole, cut, at, :measured)
-  cutting_keeps_long_spells(whole, cut, at, :possible)
+  findings_show_long_spells(whole, since)
+  findings_show_long_spells(cut, since)
+  cutting_keeps_long_spells(whole, cut, at, since, :measured)
+  cutting_keeps_long_spells(whole, cut, at, since, :possible)
 }
