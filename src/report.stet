@@ -57,6 +57,22 @@ fn field_text(farm: Farm, name: Str, limit: Limit?, since: Moment?, trace_names:
   output
 }
 
+// Rule 11 of NOTES.md, for a field's heading, its timelines and its answer for a limit.
+pub proof fn an_early_time_changes_no_field(
+  farm: Farm,
+  name: Text,
+  limit: Limit?,
+  since: Moment,
+  trace_names: [Text],
+) {
+  require farm.fields.has(name)
+
+  claim if since <= farm.fields[name].period().start {
+    field_text(farm, name, limit, since, trace_names)
+      == field_text(farm, name, limit, none, trace_names)
+  }
+}
+
 fn assessed_text(farm: Farm, assessed: Assessment, since: Moment?, trace_names: [Text]) -> Text {
   var output = if farm.fields.has(assessed.field) {
     field_text(farm, assessed.field, none, since, trace_names)

@@ -214,3 +214,17 @@ pub proof fn cutting_keeps_the_verdicts(
   cutting_keeps_long_spells(whole, cut, at, since, :measured)
   cutting_keeps_long_spells(whole, cut, at, since, :possible)
 }
+
+// Rule 11 of NOTES.md, for a field's stages.
+pub proof fn an_early_time_changes_no_finding(
+  readings: [Sample<Depth>],
+  stages: [Stage],
+  since: Moment,
+) {
+  require are_in_sequence(stages), every stage in stages { since <= stage.period.start }
+
+  claim if judge_stages_since(readings, stages, none) returns was
+      and judge_stages_since(readings, stages, since) returns now {
+    now == was
+  }
+}

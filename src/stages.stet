@@ -30,6 +30,7 @@ fn cut_at(stages: [Stage], cutoff: Moment) -> List<Stage> {
 
   claim are_in_sequence(result)
   claim result == stages or any at: Int { is_cut(stages, result, at) }
+  claim if (every stage in stages { cutoff <= stage.period.start }) { result == stages }
   claim every piece in result {
     if cutoff < piece.period.end {
       any stage in stages { is_rest_of(piece, stage, cutoff) }
