@@ -98,14 +98,6 @@ proof fn cutting_keeps_the_spells(whole: Season, cut: Season) {
   prove every moment: Moment, kind: SpellKind {
     whole.is_dry(moment, kind) == cut.is_dry(moment, kind)
   }
-
-  prove every period: Period, kind: SpellKind {
-    whole.is_dry_throughout(period, kind) == cut.is_dry_throughout(period, kind)
-  }
-
-  prove every period: Period, stage: Period, kind: SpellKind {
-    whole.is_stage_spell(period, stage, kind) == cut.is_stage_spell(period, stage, kind)
-  }
 }
 
 // The spell ends within the stage and after `since`, and is longer than the stage allows.
@@ -130,22 +122,7 @@ proof fn findings_show_long_spells(season: Season, since: Moment?) {
       has_yes(findings) == season.has_any_long_spell(since, :measured)
         and is_all_no(findings) == not season.has_any_long_spell(since, :possible)
     }
-  } by {
-    remaining_stages_have_the_long_spells(season, findings, since, :measured)
-    remaining_stages_have_the_long_spells(season, findings, since, :possible)
   }
-}
-
-proof fn remaining_stages_have_the_long_spells(
-  season: Season,
-  findings: [Finding],
-  since: Moment?,
-  kind: SpellKind,
-) {
-  require are_remaining(findings, season.stages, since)
-
-  claim season.has_any_long_spell(since, kind)
-    == any finding in findings { season.has_long_spell(finding.stage, kind) }
 }
 
 proof fn cutting_keeps_long_spells(

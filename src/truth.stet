@@ -183,6 +183,7 @@ proof fn timeline_agrees_with_readings(
       shows_long_spell(water, since, limit.max_dry)
     }
   } by {
+    // Both of its ends have readings, so it lies within the period.
     prove is_measured_dry(readings, spell.start, limit)
       and is_measured_dry(readings, spell.end - 1us, limit)
     long_spell_is_shown(readings, water, whole, since, spell, limit)
