@@ -71,6 +71,18 @@ A summary follows the last field. It has every field that's in the plan or has a
 
 Each stage looks only at the readings that reach into it. So a plan is slow only where thousands of overlapping readings each span thousands of stages.
 
+## Only what happened since a given time
+
+    tmp/main samples/three-fields.trace --since 2026-06-04T12:00 --limit -150 --max-dry 2d
+
+`--since TIME` works alone, with a limit or with a plan. TIME is written as a record's START is.
+
+- A field's period, a timeline's row or a stage that spans TIME is shown as beginning there.
+- A field whose records have all ended by then is printed as `Field north, no records since 2026-06-08 00:00`, with only its remaining stages.
+- A stage that has ended by then is left out, also from the summary. A planned field with none remaining comes after the NOs there, as `north: no stages left`.
+- A spell, measured or only possible, that has ended by then doesn't count. **One that's still under way counts from its own beginning,** so a weekly check can't miss a long spell by cutting it in two. Its row under a YES or an OPEN then begins before TIME, as north's does in this example, and a NO's longest spell may too.
+- Every damaged record is still reported, since its time can't be trusted.
+
 ## The trace format
 
 A trace is UTF-8 text with one record on each line, whose parts are separated by spaces.
@@ -92,7 +104,7 @@ To make a record by hand:
 
 ## What's proved, and what's only tested
 
-Proved, for every input:
+Proved, for every input (what `--since` changes is further down):
 - **A line is accepted exactly when** its checksum matches, it's printable text, its parts follow the format, and it ends within the year 9999. Each `?` is then missing, and each number is kept as that depth, in its own step of time. Each gate run has its own state and length, and begins where the one before it ends. Turning START into a time is only tested.
 - **An accepted record is added to its own field's water, or to its own gate,** and to no other. A damaged one is counted, adds nothing, and changes nothing that was read before it.
 - **A field's period** runs from the start of its earliest record to the end of its latest.
@@ -109,11 +121,17 @@ Proved of a plan, for every input:
 - **A field is YES exactly when** one of its stages is, and NO exactly when it has stages and all of them are. Cutting a stage in two, with the same LIMIT and MAX-DRY, never changes its field's answer.
 - **The summary has each field once** that's in the plan or has an intact record, and no other. Their order, and the stages that each line names, are only tested.
 
-The proofs stop at the timelines, the answers and the summary's list of fields, before they're printed. They don't show that a checksum catches all damage, which no checksum can.
+Proved of `--since`, for every input:
+- **A timeline that's cut at a time covers each instant from then on once,** with the same depth, gate state, gap or dispute as it has uncut. Turning those into rows and labels is only tested.
+- **The answer for `--limit` and its figures are exact as above, for the spells that end after that time,** each counted from its own beginning. For a NO, the period needn't begin with water that's measured at or above the limit, so long as there's some by that time. Whatever the water did in the gaps, no spell that was too long reached into the period shown under a NO. That the report cuts and judges each field at TIME is only tested.
+- **Just the stages that end after TIME are answered,** once each and in order, and one that spans TIME begins there. All that's proved of a plan holds of what's left, with each spell counted from its own beginning, even in a stage that's left out.
+- **A TIME before a field's records** changes nothing in its heading, its timelines or its answer for `--limit`, and one before its stages changes none of them or their answers. That the whole report is then the same is only tested.
+
+The other proofs stop at the timelines, the answers and the summary's list of fields, before they're printed. They don't show that a checksum catches all damage, which no checksum can.
 
 Only tested:
 - Reading the options and the files, counting lines, reading START, the reason that's given for damage or for refusing a plan, and the exit codes.
 - That a record is damaged if it's cut short, loses a byte or has one changed. Each such change is tried on one record.
-- All that's printed, and that each timeline and answer is printed under its own field and gate. On generated traces with several files, fields, steps and gates, the whole report is compared with a simple model (src/model.tests). That covers the depths, the records that a dispute names, the answer and its figures, and where each damaged record is. It's compared under generated plans too.
+- All that's printed, and that each timeline and answer is printed under its own field and gate. On generated traces with several files, fields, steps and gates, the whole report is compared with a simple model (src/model.tests). That covers the depths, the records that a dispute names, the answer and its figures, and where each damaged record is. It's compared under generated plans too, and since generated times.
 
 Checked at run time: any index or arithmetic that isn't proved safe, and that a field has at least one reading or run.
