@@ -104,6 +104,8 @@ To make a record by hand:
 
 ## What's proved, and what's only tested
 
+The proofs cover the timelines, the answers and the summary's list of fields, before they're printed. They take two names to be the same field only if they match byte for byte. So a name with a different capital or an invisible character is another field, and its stages aren't judged against the readings that you meant.
+
 Proved, for every input (what `--since` changes is further down):
 - **A line is accepted exactly when** its checksum matches, it's printable text, its parts follow the format, and it ends within the year 9999. Each `?` is then missing, and each number is kept as that depth, in its own step of time. Each gate run has its own state and length, and begins where the one before it ends. Turning START into a time is only tested.
 - **An accepted record is added to its own field's water, or to its own gate,** and to no other. A damaged one is counted, adds nothing, and changes nothing that was read before it.
@@ -116,22 +118,22 @@ Proved, for every input (what `--since` changes is further down):
 Proved of a plan, for every input:
 - **A stage that's well formed is refused exactly when** it overlaps one that its field already has. Otherwise it's added to that field alone, and a field's stages are judged once each and in order of time, against that field's readings. Reading a line's six parts is only tested.
 - **A stage is YES exactly when** the readings show one of its spells to be too long, with each instant judged by its own stage's limit. It's NO exactly when none would be too long were all gaps dry.
-- **No gap overturns a stage's YES or NO.** With the same suppositions as above, the water was too dry throughout each spell under a YES, and under a NO no spell was too long, counted up to the stage's end.
+- **No gap overturns a stage's YES or NO.** Suppose again that wherever there are depths, at least one is right. Then the water was too dry throughout each spell under a YES, and under a NO none of the stage's spells was too long by the stage's end. Dry time in no stage isn't counted, and even a minute between two stages ends a spell.
 - **A stage's rows have the right times.** A YES has each measured spell that's too long, and an OPEN each possible one, once and in order, from its own beginning to its end or the stage's. A NO has the longest measured spell, or none if no time in the stage was measured that dry. How an OPEN row divides into measured time and gaps is only tested.
 - **A field is YES exactly when** one of its stages is, and NO exactly when it has stages and all of them are. Cutting a stage in two, with the same LIMIT and MAX-DRY, never changes its field's answer.
 - **The summary has each field once** that's in the plan or has an intact record, and no other. Their order, and the stages that each line names, are only tested.
 
 Proved of `--since`, for every input:
-- **A timeline that's cut at a time covers each instant from then on once,** with the same depth, gate state, gap or dispute as it has uncut. Turning those into rows and labels is only tested.
-- **The answer for `--limit` and its figures are exact as above, for the spells that end after that time,** each counted from its own beginning. For a NO, the period needn't begin with water that's measured at or above the limit, so long as there's some by that time. Whatever the water did in the gaps, no spell that was too long reached into the period shown under a NO. That the report cuts and judges each field at TIME is only tested.
+- **A timeline that's cut at TIME covers each instant from then on once,** with the same depth, gate state, gap or dispute as it has uncut. Turning those into rows and labels is only tested.
+- **The answer for `--limit` and its figures are exact as above, for the spells that end after TIME.** Each counts from its own beginning, so the figures can include time before TIME.
+- **That answer is NO exactly when** none of those spells would be too long were all gaps dry, and the water was measured at or above the limit both where the period shown ends, and at or before its beginning. Then no spell that was too long reached into the period shown, whatever the water did in the gaps. A NO says nothing of the time after the field's last record.
 - **Just the stages that end after TIME are answered,** once each and in order, and one that spans TIME begins there. All that's proved of a plan holds of what's left, with each spell counted from its own beginning, even in a stage that's left out.
-- **A TIME before a field's records** changes nothing in its heading, its timelines or its answer for `--limit`, and one before its stages changes none of them or their answers. That the whole report is then the same is only tested.
-
-The other proofs stop at the timelines, the answers and the summary's list of fields, before they're printed. They don't show that a checksum catches all damage, which no checksum can.
+- **A TIME before a field's records** changes nothing in its heading, its timelines or its answer for `--limit`. A TIME before its stages changes no stage, and no stage's answer.
 
 Only tested:
 - Reading the options and the files, counting lines, reading START, the reason that's given for damage or for refusing a plan, and the exit codes.
-- That a record is damaged if it's cut short, loses a byte or has one changed. Each such change is tried on one record.
-- All that's printed, and that each timeline and answer is printed under its own field and gate. On generated traces with several files, fields, steps and gates, the whole report is compared with a simple model (src/model.tests). That covers the depths, the records that a dispute names, the answer and its figures, and where each damaged record is. It's compared under generated plans too, and since generated times.
+- That a record is damaged if it's cut short, loses a byte or has one changed. Each such change is tried on one record. No checksum can catch all damage.
+- That the report cuts and judges each field at the TIME of `--since`, which fields it says have "no records since" then, and that an early TIME leaves the whole report the same.
+- All that's printed, and that each timeline and answer is printed under its own field and gate. On generated traces with several files, fields, steps and gates, the whole report is compared with a simple model (src/model.tests). That covers the depths, the records that a dispute names, the answer and its figures, and where each damaged record is. The same is done with generated plans, and with generated times for `--since`.
 
 Checked at run time: any index or arithmetic that isn't proved safe, and that a field has at least one reading or run.
