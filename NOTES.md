@@ -1,7 +1,7 @@
 # Notes
 
 ## Open questions
-- **Under `--since`, how much of a spell counts if it's still under way at TIME?** All of it, from its own beginning, as for a spell that reaches into a stage. So its row under a YES or an OPEN begins before TIME, and the longest spell under a NO may too. The ticket's "for the time shown" could also mean just the part from TIME on. But then three measured dry days with TIME in their middle wouldn't be a YES for a limit of two, and would be a NO under a plan, against rules 4 and 7. The alternative that keeps those rules is to give the same answers, and cut only their rows and figures at TIME.
+None.
 
 ## Rules that must always hold
 1. A missing reading never turns into a depth.
@@ -17,7 +17,7 @@
 11. With a TIME before every record and stage, the report is just as it is without `--since`.
 
 ## Other rules
-The owner has settled these eight:
+The owner has settled these:
 - "Too long" is one unbroken spell, and not a season's total. So 30 dry hours, a gap and 30 more leave a limit of 48 hours open, since the field may have been watered in the gap.
 - A reading measures the step that its record declares, starting at the reading's own time, and never more.
 - Without a plan, if a field is dry or isn't measured where its records begin or end, the answer is open, unless a measured spell is already too long. That includes a gate record that runs a few minutes past the last depth.
@@ -26,6 +26,11 @@ The owner has settled these eight:
 - A whole record isn't rescued from a damaged line. If a logger is cut off partway through a record and writes its next one on the same line, both are left out, and the line is reported.
 - There's no summary when there's no field at all. An empty plan with no intact record gives just "There are no readable records.", and then any "Left out".
 - The summary gives a name that several stages share once for each, as in `YES in drying, drying`.
+- A spell that's under way at the TIME of `--since` counts whole, and is shown whole.
+- Without a plan, a NO covers only the period shown, even if the logger stopped early.
+- Time after a field's last stage isn't pointed out.
+- No depth is impossible, and README.md's warning about daylight saving is enough.
+- Nothing in a damaged record is trusted, not even its field or its time. So after any damage, every NO under `--limit` warns that a spell could lie outside the period. A stage's NO doesn't, since damage can't shorten a stage. The lost time is a gap there, except where records overlap: then the intact ones decide it.
 
 Under a plan:
 - A field's stages may touch or leave time between them, but can't overlap. The first line that's malformed, doesn't end after it starts, or overlaps an earlier line's stage is reported as `FILE:LINE:`, with no report and exit code 2.
@@ -48,7 +53,6 @@ Under `--since TIME`:
 
 The rest:
 - A field's period runs from its earliest intact record to the end of its latest, counting gates and missing readings.
-- Nothing in a damaged record is trusted, not even its field or its time. So after any damage, every NO under `--limit` warns that a spell could lie outside the period. A stage's NO doesn't, since the lost time is a gap there.
 - Water that's exactly at the limit isn't drier than it, and a spell of exactly `--max-dry` or MAX-DRY isn't too long.
 - `--limit` and `--max-dry` go together, and have no defaults. A positive limit is above the surface, and the report says so.
 - Under a YES, only the measured spells are listed, and not other times that gaps leave open.
