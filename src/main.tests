@@ -612,6 +612,41 @@ test "only a plan's first bad line is reported, and there's no report" with scen
   })
 }
 
+const north_record = "D north 2026-06-01T00:00 1440 30 20 -40 -60 10"
+const tillering = "tillering 2026-06-01T00:00 2026-06-03T00:00 -150 2d"
+const flowering = "flowering 2026-06-03T00:00 2026-06-06T00:00 0 6h"
+
+test "joined plans keep their YES, though each has a byte-order mark" with scenarios {
+  stages = ["\u{feff}north {tillering}\r", "\u{feff}north {flowering}\r\n"]
+  stdout = """
+    Field north, 2026-06-01 00:00 to 2026-06-06 00:00
+      Water
+        2026-06-01 00:00 to 2026-06-03 00:00          2d  flooded      between 20 and 30 mm
+        2026-06-03 00:00 to 2026-06-05 00:00          2d  underground  between -60 and -40 mm
+        2026-06-05 00:00 to 2026-06-06 00:00          1d  flooded      10 mm
+      Stage tillering, 2026-06-01 00:00 to 2026-06-03 00:00
+      Drier than -150 mm (below the surface) for over 2d? NO, it was never measured that dry
+      Stage flowering, 2026-06-03 00:00 to 2026-06-06 00:00
+      Drier than 0 mm (at the surface) for over 6h? YES
+        2026-06-03 00:00 to 2026-06-05 00:00          2d  too dry      all measured
+
+    Too dry under the plan?
+      north: YES in flowering
+
+    """
+  with_tool(() => {
+    expect run_plan([north_record], stages) == CommandResult { stdout }
+  })
+}
+
+test "a no-break space after a plan's FIELD is refused" with scenarios {
+  stderr = "crop.plan:2: bad stage: its FIELD has an invisible character at its start or end\n"
+  with_tool(() => {
+    expect run_plan([north_record], ["north {tillering}", "north\u{a0} {flowering}"])
+      == CommandResult { exit_code: 2, stderr }
+  })
+}
+
 test "a plan that can't be read stops the report" with scenarios {
   with_tool(() => {
     expect run_command("- --plan x", input: trace_of(["D a 2026-06-01T00:00 60 1"]))
