@@ -957,3 +957,30 @@ test "the command prints the model's report under a plan" (
     expect outcome.exit_code == if model.damaged_places(records).is_empty() { 0 } else { 1 }
   })
 }
+
+type MarkCount = Int where 0 <= it <= 3
+type MarkCounts = List<MarkCount> where 1 <= it.size <= 8
+
+// An empty plan is just its mark, so joining can put several on one line, or on a blank one.
+test "byte-order marks at the start of a plan's lines change nothing" (
+  records: model.Records,
+  crops: model.Crops,
+  counts: MarkCounts,
+  has_bad_line: Bool,
+) with scenarios {
+  plain = " \r\n\n{model.plan_text(crops)}{if has_bad_line { " malformed" } else { "" }}"
+  var marked = List<Text>()
+  for at, line in plain.split('\n').list() {
+    marked.push("\u{feff}".repeat(counts[at % counts.size]) + line)
+  }
+
+  with_tool(() => {
+    for trace, name in model.trace_names { write_file(name, model.trace_text(records, trace)) }
+    write_file("plan", plain)
+    expected = run_command("one two --plan plan")
+    expect (expected.exit_code == 2) == has_bad_line
+
+    write_file("plan", marked.join("\n"))
+    expect run_command("one two --plan plan") == expected
+  })
+}

@@ -6,6 +6,7 @@ import ./period { Period, WholeMinutes, parse_time }
 
 pub table Fault    | reason: Str {
   not_text         | "it isn't printable UTF-8 text"
+  invisible_edge   | "its FIELD has an invisible character at its start or end"
   wrong_part_count | "it doesn't have the six parts FIELD STAGE START END LIMIT MAX-DRY"
   bad_start        | "its START isn't a time such as 2026-06-01T06:30"
   bad_end          | "its END isn't a time such as 2026-06-01T06:30"
