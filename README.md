@@ -49,6 +49,8 @@ The exit code is 1 if a record was damaged, 2 for a wrong option, a plan that's 
 
 A stage runs from START up to END. Lines may come in any order, and a stage's name may repeat. A field's stages may touch or leave time between them, but not overlap. The first bad line is reported by file and line, and no report is printed.
 
+Plans can be joined into one file, since byte-order marks at the start of any line are skipped. A FIELD that still begins or ends with a Unicode space (such as U+00A0), U+200B, U+2060 or U+FEFF makes its line bad. **Otherwise, names are compared byte for byte.** So a name with a different capital, an accent that's encoded differently, or any other invisible character is another field, and its stages aren't judged against the readings that you meant.
+
 Each stage is answered after its field's timelines:
 
       Stage tillering, 2026-06-01 00:00 to 2026-06-04 00:00
@@ -104,7 +106,7 @@ To make a record by hand:
 
 ## What's proved, and what's only tested
 
-The proofs cover the timelines, the answers and the summary's list of fields, before they're printed. They take two names to be the same field only if they match byte for byte. So a name with a different capital or an invisible character is another field, and its stages aren't judged against the readings that you meant.
+The proofs cover the timelines, the answers and the summary's list of fields, before they're printed. They take two names to be the same field only if they match byte for byte.
 
 Proved, for every input (what `--since` changes is further down):
 - **A line is accepted exactly when** its checksum matches, it's printable text, its parts follow the format, and it ends within the year 9999. Each `?` is then missing, and each number is kept as that depth, in its own step of time. Each gate run has its own state and length, and begins where the one before it ends. Turning START into a time is only tested.

@@ -46,24 +46,26 @@ pub fn Plan.stages_of(self, field: Str) -> List<Stage> {
 
 // Fails with a Fault if the line is neither blank nor a stage that fits beside the others.
 pub fn Plan.add_line(edit self, line: [u8]) {
-  spec is_blank = line.trim().size == 0
+  spec content = without_marks(line)
+  spec is_blank = content.trim().size == 0
   claim succeeds
     == (is_blank
-      or (parse(line) returns entry and not any other: Stage {
+      or (parse(content) returns entry and not any other: Stage {
         (old self).has(entry.field, other) and other.period.overlaps(entry.stage.period)
       }))
 
   // The stage is added to its own field, and nothing else is added or lost.
   claim if is_blank { identical(self, old self) }
-  claim if succeeds and not is_blank and parse(line) returns entry {
+  claim if succeeds and not is_blank and parse(content) returns entry {
     every field: Text, stage: Stage {
       @has(field, stage)
         == ((old self).has(field, stage) or (field == entry.field and stage == entry.stage))
     }
   }
 
-  if line.trim().is_empty() { return }
-  entry = parse(line)
+  unmarked = without_marks(line)
+  if unmarked.trim().is_empty() { return }
+  entry = parse(unmarked)
   @fields.get_or_insert(entry.field, Schedule { by_end: SortedMap.new() }).add(entry.stage)
 }
 
@@ -100,12 +102,33 @@ fn Schedule.add(edit self, take stage: Stage) {
   _ = @by_end.put(stage.period.end, stage)
 }
 
+const byte_order_mark = "\u{feff}"
+
+// Each plan that was joined into the file may have left its mark, even an empty one.
+fn without_marks(line: [u8]) -> [u8] {
+  var rest = line
+  while rest.strip_prefix(byte_order_mark) is some(after) { rest = after }
+  rest
+}
+
 data Entry { field: Text, stage: Stage }
 
 fn parse(line: [u8]) -> Entry {
   text = line.trim_end().utf8() else fail Fault.not_text
+  words = text.words().list()
+  if words is [field, ..] and has_invisible_edge(field) { fail Fault.invisible_edge }
   if text.chars.any(char => char.is_unsafe_to_print()) { fail Fault.not_text }
-  parse_words(text.words().list())
+  parse_words(words)
+}
+
+// Such a name looks like another field's, but would be judged without that field's readings.
+fn has_invisible_edge(field: Str) -> Bool {
+  chars = field.char_list()
+  is_invisible(chars[0]) or is_invisible(chars[chars.size - 1])
+}
+
+fn is_invisible(char: Char) -> Bool {
+  char.is_space() or char is '\u{200b}' | '\u{2060}' | '\u{feff}'
 }
 
 fn parse_words(words: [Str]) -> Entry {
