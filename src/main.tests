@@ -647,6 +647,63 @@ test "a no-break space after a plan's FIELD is refused" with scenarios {
   })
 }
 
+test "a stage that ends a minute before the next is refused, whatever --since says" with scenarios {
+  since = each("", "--since 2026-06-04T00:00", "--since 2027-01-01T00:00")
+  stderr = "crop.plan: field a has one minute in no stage, from 2026-06-02 23:59. "
+    + "A stage should end when the next starts.\n"
+  with_tool(() => {
+    write_file("t.trace", trace_of(["D a 2026-06-01T00:00 1440 -200 -200 -200 -200", "damaged"]))
+    write_file(
+      "crop.plan",
+      """
+        a early 2026-06-01T00:00 2026-06-02T23:59 -150 2d
+        a late 2026-06-03T00:00 2026-06-05T00:00 -150 2d
+        """,
+    )
+    expect run_command("t.trace --plan crop.plan {since}") == CommandResult { exit_code: 2, stderr }
+  })
+}
+
+test "a later line can fill that minute, and two minutes still end a spell" with scenarios {
+  bodies = [
+    "D a 2026-06-01T00:00 1440 -200 -200 -200 -200",
+    "D b 2026-06-01T00:00 1440 -200 -200 -200 -200",
+  ]
+  stages = [
+    "a early 2026-06-01T00:00 2026-06-02T23:59 -150 2d",
+    "a late 2026-06-03T00:00 2026-06-05T00:00 -150 2d",
+    "a between 2026-06-02T23:59 2026-06-03T00:00 -150 2d",
+    "b early 2026-06-01T00:00 2026-06-02T23:58 -150 2d",
+    "b late 2026-06-03T00:00 2026-06-05T00:00 -150 2d",
+  ]
+  stdout = """
+    Field a, 2026-06-01 00:00 to 2026-06-05 00:00
+      Water
+        2026-06-01 00:00 to 2026-06-05 00:00          4d  underground  -200 mm
+      Stage early, 2026-06-01 00:00 to 2026-06-02 23:59
+      Drier than -150 mm (below the surface) for over 2d? NO, the longest measured spell was 1d 23h 59m
+      Stage between, 2026-06-02 23:59 to 2026-06-03 00:00
+      Drier than -150 mm (below the surface) for over 2d? NO, the longest measured spell was 2d
+      Stage late, 2026-06-03 00:00 to 2026-06-05 00:00
+      Drier than -150 mm (below the surface) for over 2d? YES
+        2026-06-01 00:00 to 2026-06-05 00:00          4d  too dry      all measured
+
+    Field b, 2026-06-01 00:00 to 2026-06-05 00:00
+      Water
+        2026-06-01 00:00 to 2026-06-05 00:00          4d  underground  -200 mm
+      Stage early, 2026-06-01 00:00 to 2026-06-02 23:58
+      Drier than -150 mm (below the surface) for over 2d? NO, the longest measured spell was 1d 23h 58m
+      Stage late, 2026-06-03 00:00 to 2026-06-05 00:00
+      Drier than -150 mm (below the surface) for over 2d? NO, the longest measured spell was 2d
+
+    Too dry under the plan?
+      a: YES in late
+      b: NO
+
+    """
+  with_tool(() => { expect run_plan(bodies, stages) == CommandResult { stdout } })
+}
+
 test "a plan that can't be read stops the report" with scenarios {
   with_tool(() => {
     expect run_command("- --plan x", input: trace_of(["D a 2026-06-01T00:00 60 1"]))
