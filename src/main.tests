@@ -1041,3 +1041,39 @@ test "byte-order marks at the start of a plan's lines change nothing" (
     expect run_command("one two --plan plan") == expected
   })
 }
+
+type Pause = Int where 0 <= it <= 3
+type StageMinutes = Int where 1 <= it <= 2
+
+// A stage follows its field's last one after a pause. The plan's lines are in order of rank.
+data ShortStage { is_west: Bool, pause: Pause, minutes: StageMinutes, rank: u8 }
+
+type ShortStages = List<ShortStage> where it.size <= 10
+
+test "a plan is refused just when it has a stray minute, and the first by name and time is given" (
+  stages: ShortStages,
+) with scenarios {
+  var ends = Map<Text, Int>(), lines = List<(u8, Text)>(), strays = List<(Text, Int)>()
+  for stage in stages {
+    field = if stage.is_west { "West" } else { "east" }
+    if ends.get(field) is some(last) and stage.pause == 1 { strays.push((field, last)) }
+    start = (ends.get(field) else 0) + stage.pause
+    ends[field] = start + stage.minutes
+    times = [start, ends[field]].map(minute => "2026-06-01T00:{minute.zero_pad(2)}")
+    lines.push((stage.rank, "{field} s {times.join(" ")} 0 1h"))
+  }
+
+  listed = lines.sorted().map(line => line.1).join("\n")
+  with_tool(() => {
+    expect run_plan([north_record], [listed, "malformed"]).stderr.contains(": bad stage: ")
+
+    outcome = run_plan([north_record], [listed])
+    if strays.min() is some((field, minute)) {
+      stderr = "crop.plan: field {field} has one minute in no stage, "
+        + "from 2026-06-01 00:{minute.zero_pad(2)}. A stage should end when the next starts.\n"
+      expect outcome == CommandResult { exit_code: 2, stderr }
+    } else {
+      expect (outcome.exit_code, outcome.stderr) == (0, "")
+    }
+  })
+}

@@ -27,6 +27,17 @@ pub spec fn Plan.has(self, field: Str, stage: Stage) -> Bool {
   @fields.get(field) is some(schedule) and schedule.has(stage)
 }
 
+// One of the field's stages ends at `start`, another begins a minute later, and none lies between.
+pub spec fn Plan.has_stray_minute(self, field: Str, start: Moment) -> Bool {
+  (any stage: Stage { @has(field, stage) and stage.period.end == start })
+    and (any stage: Stage { @has(field, stage) and stage.period.start - start == 1m })
+    and every stage: Stage {
+      if @has(field, stage) {
+        stage.period.end <= start or stage.period.start - start >= 1m
+      }
+    }
+}
+
 pub fn Plan.field_names(self) -> List<Text> {
   claim every field: Text {
     result.count_of(field) == if @has_field(field) { 1 } else { 0 }

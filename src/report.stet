@@ -13,6 +13,8 @@ pub fn text(farm: Farm, limit: Limit?, since: Moment?, trace_names: [Text]) -> T
 }
 
 pub fn text_under_plan(farm: Farm, plan: Plan, since: Moment?, trace_names: [Text]) -> Text {
+  proved require every field: Text, start: Moment { not plan.has_stray_minute(field, start) }
+
   assessments = assessment.assess(farm, plan, since)
   var parts = assessments.map(assessed => assessed_text(farm, assessed, since, trace_names))
   if not assessments.is_empty() { parts.push(summary_text(assessments)) }
