@@ -36,6 +36,7 @@ The owner has settled these:
 Under a plan:
 - A field's stages may touch or leave time between them, but can't overlap. The first line that's malformed, doesn't end after it starts, or overlaps an earlier line's stage is reported as `FILE:LINE:`, with no report and exit code 2.
 - Byte-order marks at the start of any line are skipped, so a line with nothing else is blank. If a line's first word still begins or ends with a Unicode space, U+200B, U+2060 or U+FEFF, it's refused as having an invisible character, whatever its other parts are. A trace's names aren't checked in this way.
+- Once all of its lines are accepted, a plan that leaves exactly one minute between two stages of a field is refused, whatever `--since` says. The message gives the first such field by name, and its earliest such minute.
 - The plan is read before the traces, so a refused plan is the only thing reported.
 - `--plan` can't go with `--limit` or `--max-dry`, and takes a file, not `-`. A plan has no comments, and may be empty.
 - Each minute of a stage is judged by that stage's limit. Time outside the field's records is a gap, and an end of the records doesn't in itself leave the answer open.

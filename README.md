@@ -49,6 +49,8 @@ The exit code is 1 if a record was damaged, 2 for a wrong option, a plan that's 
 
 A stage runs from START up to END. Lines may come in any order, and a stage's name may repeat. A field's stages may touch or leave time between them, but not overlap. The first bad line is reported by file and line, and no report is printed.
 
+A stage should end when the next starts, and not at 23:59. A plan that leaves exactly one minute in no stage between two stages of a field is refused, with the field and that minute, since it could hide a spell. Two minutes or more are allowed.
+
 Plans can be joined into one file, since byte-order marks at the start of any line are skipped. A FIELD that still begins or ends with a Unicode space (such as U+00A0), U+200B, U+2060 or U+FEFF makes its line bad. **Otherwise, names are compared byte for byte.** So a name with a different capital, an accent that's encoded differently, or any other invisible character is another field, and its stages aren't judged against the readings that you meant.
 
 Each stage is answered after its field's timelines:
@@ -119,8 +121,9 @@ Proved, for every input (what `--since` changes is further down):
 
 Proved of a plan, for every input:
 - **A stage that's well formed is refused exactly when** it overlaps one that its field already has. Otherwise it's added to that field alone, and a field's stages are judged once each and in order of time, against that field's readings. Reading a line's six parts is only tested.
+- **No report is made under a plan that leaves exactly one minute** in no stage between two stages of a field, and a minute that's found is really such a one. That it's the first, and the message about it, are only tested.
 - **A stage is YES exactly when** the readings show one of its spells to be too long, with each instant judged by its own stage's limit. It's NO exactly when none would be too long were all gaps dry.
-- **No gap overturns a stage's YES or NO.** Suppose again that wherever there are depths, at least one is right. Then the water was too dry throughout each spell under a YES, and under a NO none of the stage's spells was too long by the stage's end. Dry time in no stage isn't counted, and even a minute between two stages ends a spell.
+- **No gap overturns a stage's YES or NO.** Suppose again that wherever there are depths, at least one is right. Then the water was too dry throughout each spell under a YES, and under a NO none of the stage's spells was too long by the stage's end. Dry time in no stage isn't counted, and even two minutes between two stages end a spell.
 - **A stage's rows have the right times.** A YES has each measured spell that's too long, and an OPEN each possible one, once and in order, from its own beginning to its end or the stage's. A NO has the longest measured spell, or none if no time in the stage was measured that dry. How an OPEN row divides into measured time and gaps is only tested.
 - **A field is YES exactly when** one of its stages is, and NO exactly when it has stages and all of them are. Cutting a stage in two, with the same LIMIT and MAX-DRY, never changes its field's answer.
 - **The summary has each field once** that's in the plan or has an intact record, and no other. Their order, and the stages that each line names, are only tested.

@@ -3,7 +3,7 @@ import io
 import printf
 import ./dryness { Limit }
 import ./farm { Farm }
-import ./period { WholeMinutes, parse_time }
+import ./period { WholeMinutes, parse_time, time_text }
 import ./plan { Plan }
 import ./record
 import ./report
@@ -32,17 +32,24 @@ fn Options.dry_limit(self) -> Limit? { Limit { depth: try @limit, max_dry: try @
 
 fn Options.since_time(self) -> Moment? { parse_time(try @since) }
 
-type BadLine { file: Text, number: Int, fault: plan.Fault }
+type RefusedPlan { message: Text }
 
-// Stops at the first line that's refused.
+// Stops at the first line that's refused. A stray minute has to wait until the end, since any line
+// may fill it.
 fn read_plan(file: cli.File) -> Plan {
+  name = printf.replace_control_chars(file.text())
   var stages = Plan.new(), number = 0
   io.reader(file.path()).each_line(line => {
     number += 1
     stages.add_line(line) catch fault {
-      fail BadLine { file: printf.replace_control_chars(file.text()), number, fault }
+      fail RefusedPlan { message: "{name}:{number}: bad stage: {fault.reason}" }
     }
   })
+
+  if stages.first_stray_minute() is some(stray) {
+    problem = "field {stray.field} has one minute in no stage, from {time_text(stray.start)}"
+    fail RefusedPlan { message: "{name}: {problem}. A stage should end when the next starts." }
+  }
 
   stages
 }
@@ -67,7 +74,7 @@ fn main() -> u8 {
   options = cli.read<Options>("paddy") catch e { return cli.report(e) }
   crop_plan = options.plan.map(file => read_plan(file)) catch e {
     match e {
-      BadLine(bad) => io.print_error("{bad.file}:{bad.number}: bad stage: {bad.fault.reason}")
+      RefusedPlan(refused) => io.print_error(refused.message)
       io.Error(reason) => return io.report(2, "paddy: {reason}")
     }
 

@@ -55,6 +55,38 @@ pub fn Plan.stages_of(self, field: Str) -> List<Stage> {
   if @fields.get(field) is some(schedule) { schedule.by_end.values() } else { [] }
 }
 
+pub data StrayMinute { field: Text, start: Moment }
+
+// Ending a stage at 23:59 leaves such a minute, which would cut a spell in two. Returns the
+// earliest of the first field by name.
+pub fn Plan.first_stray_minute(self) -> StrayMinute? {
+  claim match result {
+    some(stray) => @has_stray_minute(stray.field, stray.start)
+    none => every field: Text, start: Moment { not @has_stray_minute(field, start) }
+  }
+
+  for field in @field_names().sorted() {
+    if @stray_minute_of(field) is some(start) { return StrayMinute { field, start } }
+  }
+
+  none
+}
+
+fn Plan.stray_minute_of(self, field: Str) -> Moment? {
+  claim match result {
+    some(start) => @has_stray_minute(field, start)
+    none => every start: Moment { not @has_stray_minute(field, start) }
+  }
+
+  stages = @stages_of(field)
+  for at in 1..stages.size {
+    end = stages[at - 1].period.end
+    if stages[at].period.start - end == 1m { return end }
+  }
+
+  none
+}
+
 // Fails with a Fault if the line is neither blank nor a stage that fits beside the others.
 pub fn Plan.add_line(edit self, line: [u8]) {
   spec content = without_marks(line)
