@@ -720,6 +720,23 @@ test "a plan can't be given with a limit, or with half of one" with scenarios {
   })
 }
 
+test "an option that's given twice is refused by name, even with the same value" with scenarios {
+  (name, options) = each(
+    ("--plan", "--plan b.plan --plan a.plan"),
+    ("--plan", "--plan a.plan --plan=a.plan"),
+    ("--limit", "--limit -150 --max-dry 2d --limit -150"),
+    ("--max-dry", "--max-dry=2d --limit -150 --max-dry 2d"),
+    ("--since", "--since 2026-06-02T00:00 --since 2026-06-02T00:00"),
+  )
+  stderr = "paddy: {name} was given twice (see --help)\n"
+  with_tool(() => {
+    write_file("t.trace", trace_of([north_record]))
+    write_file("a.plan", "north {tillering}\n")
+    write_file("b.plan", "north {flowering}\n")
+    expect run_command("t.trace {options}") == CommandResult { exit_code: 2, stderr }
+  })
+}
+
 // Runs the command on these records, from that time on.
 fn run_since(
   since: Str,
