@@ -8,7 +8,7 @@ Reads water-depth and gate traces from rice paddies. For each field it prints wh
     tmp/main samples/three-fields.trace --limit -150 --max-dry 2d
     tmp/main samples/damaged.trace
 
-Name any number of traces, or `-` for standard input. `--limit -150 --max-dry 2d` asks whether the water stayed more than 150 mm below the surface for more than two days at a time. The first sample ends with this field:
+Name any number of traces, or `-` for standard input. An option that's given more than once is refused, even with the same value. `--limit -150 --max-dry 2d` asks whether the water stayed more than 150 mm below the surface for more than two days at a time. The first sample ends with this field:
 
     Field west, 2026-06-01 00:00 to 2026-06-06 00:00
       Water

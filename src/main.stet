@@ -71,7 +71,7 @@ fn read_traces(traces: [cli.FileOrDash], names: [Text]) -> Farm {
 }
 
 fn main() -> u8 {
-  options = cli.read<Options>("paddy") catch e { return cli.report(e) }
+  options = cli.read<Options>("paddy", reject_repeats: true) catch e { return cli.report(e) }
   crop_plan = options.plan.map(file => read_plan(file)) catch e {
     match e {
       RefusedPlan(refused) => io.print_error(refused.message)
