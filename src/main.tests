@@ -237,6 +237,36 @@ test "readings that differ still count if they're on the same side of the limit"
   })
 }
 
+test "a NO doesn't deny a dry reading that's disputed" with scenarios {
+  bodies = ["D a 2026-06-01T00:00 60 5 6 5", "D a 2026-06-01T01:00 60 -200"]
+  stdout = """
+    Field a, 2026-06-01 00:00 to 2026-06-01 03:00
+      Water
+        2026-06-01 00:00 to 2026-06-01 01:00          1h  flooded      5 mm
+        2026-06-01 01:00 to 2026-06-01 02:00          1h  disputed     t.trace:1 says 6 mm, but t.trace:2 says -200 mm
+        2026-06-01 02:00 to 2026-06-01 03:00          1h  flooded      5 mm
+      Drier than -150 mm (below the surface) for over 2h? NO, it was measured that dry only where records disagree
+
+    """
+  with_tool(() => {
+    write_file("t.trace", trace_of(bodies))
+    expect run_command("t.trace --limit -150 --max-dry 2h") == CommandResult { stdout }
+  })
+}
+
+test "a dry reading counts even if the dispute's row doesn't name it" with scenarios {
+  input = trace_of([
+    "D a 2026-06-01T00:00 60 5 6 5",
+    "D a 2026-06-01T01:00 60 7",
+    "D a 2026-06-01T01:00 60 -200",
+  ])
+  with_tool(() => {
+    printed = run_command("- --limit -150 --max-dry 2h", input: input).stdout
+    expect not printed.contains("-200")
+    expect printed.ends_with("NO, it was measured that dry only where records disagree\n")
+  })
+}
+
 test "a NO warns that a damaged record may lie outside the field's period" with scenarios {
   input = trace_of(["D a 2026-06-01T00:00 60 5"]) + "D a 2026-06-01T01:00 60 -200 -200 -2"
   ending = """
@@ -966,6 +996,38 @@ test "a spell that spans --since is told whole, with or without a plan" with sce
       ["D a 2026-06-01T00:00 1440 5 -200 -200 -200 5"],
       options,
     ).stdout.contains(answer)
+  })
+}
+
+test "a disputed dry reading counts only in its own stage, as that's shown" with scenarios {
+  bodies = [
+    "D a 2026-06-01T00:00 60 5 5 5 5 5 5 5 5",
+    "D a 2026-06-01T01:00 60 -200 ? -150 ? ? -20",
+  ]
+  stages = [
+    "a tillering 2026-06-01T00:00 2026-06-01T05:00 -150 2h",
+    "a flowering 2026-06-01T05:00 2026-06-01T08:00 0 2h",
+  ]
+  stdout = """
+    Field a, 2026-06-01 02:00 to 2026-06-01 08:00
+      Water
+        2026-06-01 02:00 to 2026-06-01 03:00          1h  flooded      5 mm
+        2026-06-01 03:00 to 2026-06-01 04:00          1h  disputed     t.trace:1 says 5 mm, but t.trace:2 says -150 mm
+        2026-06-01 04:00 to 2026-06-01 06:00          2h  flooded      5 mm
+        2026-06-01 06:00 to 2026-06-01 07:00          1h  disputed     t.trace:1 says 5 mm, but t.trace:2 says -20 mm
+        2026-06-01 07:00 to 2026-06-01 08:00          1h  flooded      5 mm
+      Stage tillering, 2026-06-01 02:00 to 2026-06-01 05:00
+      Drier than -150 mm (below the surface) for over 2h? NO, it was never measured that dry
+      Stage flowering, 2026-06-01 05:00 to 2026-06-01 08:00
+      Drier than 0 mm (at the surface) for over 2h? NO, it was measured that dry only where records disagree
+
+    Too dry under the plan?
+      a: NO
+
+    """
+  with_tool(() => {
+    write_file("crop.plan", stages.join("\n"))
+    expect run_since("2026-06-01T02:00", bodies, "--plan crop.plan") == CommandResult { stdout }
   })
 }
 
