@@ -16,6 +16,7 @@ None.
 10. From the TIME of `--since` on, each minute of a timeline has the same label as it has without `--since`.
 11. With a TIME before every record and stage, the report is just as it is without `--since`.
 12. Plans that are joined at a line's end give the same report with or without their byte-order marks.
+13. I'm never told "never measured that dry" of a time in which an intact record has a depth below the limit.
 
 ## Other rules
 The owner has settled these:

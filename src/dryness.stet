@@ -214,6 +214,11 @@ pub fn judge(readings: [Sample<Depth>], whole: Period, since: Moment, limit: Lim
   claim if result is :too_long(spells) { are_long_spells(spells, readings, since, limit) }
   claim (result is :within_limit(_)) == rules_out_long_spell(readings, whole, since, limit)
 
+  // Rule 13 of NOTES.md.
+  claim if result is :within_limit(longest) {
+    (longest is none) == not has_dry_reading_in(readings, whole.since(since), limit)
+  }
+
   // So the figures that judge_timeline claims are the ones that callers get.
   claim if moisture_timeline(readings, whole, limit) returns water {
     result == judge_timeline(water, since, limit.max_dry)

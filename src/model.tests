@@ -225,6 +225,18 @@ fn Question.text(self) -> Text {
   "Drier than {@depth} mm ({side} the surface) for over {minutes_text(@minutes())}?"
 }
 
+fn reason_for_no(spell_sizes: [Int], shown: [Slot], question: Question) -> Text {
+  if spell_sizes.max() is some(longest) {
+    return "the longest measured spell was {slots_text(longest)}"
+  }
+
+  if shown.flat_map(slot => slot.depths()).any(depth => depth < question.depth) {
+    "it was measured that dry only where records disagree"
+  } else {
+    "it was never measured that dry"
+  }
+}
+
 // `warning` is what follows a NO.
 fn answer_lines(water: [Slot], since: Int, question: Question, warning: [Text]) -> List<Text> {
   asked = question.text()
@@ -238,12 +250,9 @@ fn answer_lines(water: [Slot], since: Int, question: Question, warning: [Text]) 
   doubts = doubt_rows(water, since, question)
   if not doubts.is_empty() { return ["{asked} OPEN"] + doubts }
 
-  longest = spells.map(spell => spell.size).max() else 0
-  if longest == 0 {
-    return ["{asked} NO, it was never measured that dry"] + warning
-  }
-
-  ["{asked} NO, the longest measured spell was {slots_text(longest)}"] + warning
+  shown = water.filter(slot => slot.number >= since)
+  reason = reason_for_no(spells.map(spell => spell.size), shown, question)
+  ["{asked} NO, {reason}"] + warning
 }
 
 // The first slot of a field's period, and the one after its last.
@@ -374,11 +383,7 @@ fn stage_answer(facts: [Fact], stages: [Stage], stage: Stage) -> (Text, List<Tex
 
   if not doubts.is_empty() { return ("OPEN", ["{question.text()} OPEN"] + doubts) }
 
-  reason = match spells.map(spell => spell.size).max() {
-    some(longest) => "the longest measured spell was {slots_text(longest)}"
-    none => "it was never measured that dry"
-  }
-
+  reason = reason_for_no(spells.map(spell => spell.size), so_far[stage.start..], question)
   ("NO", ["{question.text()} NO, {reason}"])
 }
 

@@ -18,6 +18,14 @@ pub fn judge_stages_since(
       and Season { readings, stages }.explains(finding.verdict, finding.stage)
   }
 
+  // Rule 13 of NOTES.md.
+  claim every finding in result {
+    if finding.verdict is :within_limit(longest) {
+      (longest is none)
+        == not has_dry_reading_in(readings, finding.stage.period, finding.stage.limit)
+    }
+  }
+
   cutoff = since else return judge_stages(readings, stages)
   pieces = cut_at(stages, cutoff)
   proof cutting_keeps_the_spells(Season { readings, stages }, Season { readings, stages: pieces })

@@ -18,6 +18,12 @@ spec fn has_dry_reading(readings: [Sample<Depth>], moment: Moment, limit: Limit)
   }
 }
 
+spec fn has_dry_reading_in(readings: [Sample<Depth>], period: Period, limit: Limit) -> Bool {
+  any moment: Moment {
+    period.includes(moment) and has_dry_reading(readings, moment, limit)
+  }
+}
+
 spec fn has_wet_reading(readings: [Sample<Depth>], moment: Moment, limit: Limit) -> Bool {
   any reading in readings {
     reading.period.includes(moment) and reading.value is some(depth) and depth >= limit.depth
