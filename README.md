@@ -32,6 +32,8 @@ Name any number of traces, or `-` for standard input. An option that's given mor
 | OPEN | They don't, but a gap could hide one, or the field's records begin or end with dry water or with a gap, so that a spell may reach past them. |
 | NO | No such spell reached into the period shown, whatever the water did in the gaps or outside it. |
 
+A NO gives the longest measured spell. If there's none, it says "it was measured that dry only where records disagree" when any intact record has a depth below the limit in the period or stage shown, even one that the dispute's row doesn't name. Otherwise it says "it was never measured that dry".
+
 A damaged record is reported on standard error by file and line, and is left out whole. The rest is still printed.
 
     samples/damaged.trace:3: damaged record: its checksum doesn't match
@@ -118,6 +120,7 @@ Proved, for every input (what `--since` changes is further down):
 - **Given a field's readings, the answer for `--limit` is YES exactly when** they show a spell that's too long, in which every instant has a depth below the limit and none at or above it. It's NO exactly when no gap could hide one, and the period begins and ends with water that's measured at or above the limit.
 - **No gap overturns that YES or NO.** Suppose that wherever there are depths, at least one of them is right, and that the water did anything at all in the gaps and outside the period, changing at any instant. Then it was too dry throughout each spell under a YES, and under a NO no spell that was too long reached into the period.
 - **The figures that come with that answer are exact.** A YES has each measured spell that's too long, whole, once and in order. An OPEN has each time that's in doubt, once and in order, with its measured dry time, its time in gaps, and whether it reaches an end of the records. A NO has the longest measured spell, or none if no time was measured that dry.
+- **A NO is "never measured that dry" exactly when** none of the field's readings is below the limit in the period shown. The same holds of a stage's NO, and of both under `--since`.
 
 Proved of a plan, for every input:
 - **A stage that's well formed is refused exactly when** it overlaps one that its field already has. Otherwise it's added to that field alone, and a field's stages are judged once each and in order of time, against that field's readings. Reading a line's six parts is only tested.

@@ -24,10 +24,10 @@ fn Limit.moisture_at(self, depth: Depth) -> Moisture {
   if depth < @depth { :dry } else { :wet }
 }
 
-pub type Verdict =
-  | too_long(spells: List<Period>)
-  | open(List<Doubt>)
-  | within_limit(longest_spell: Duration?)
+pub type Verdict = too_long(spells: List<Period>) | open(List<Doubt>) | within_limit(DryTime)
+
+// What the readings show of water below the limit, when no spell was too long.
+pub type DryTime = never_measured | only_disputed | longest_spell(Duration)
 
 // A time in which the water was never measured wet.
 pub data Doubt {
@@ -43,6 +43,8 @@ pub fn Doubt.in_gaps(self) -> Duration { @period.length() - @measured_dry }
 spec fn reads_dry(stretch: Stretch<Moisture>) -> Bool { stretch.state is :known(:dry) }
 
 spec fn reads_wet(stretch: Stretch<Moisture>) -> Bool { stretch.state is :known(:wet) }
+
+spec fn reads_both(stretch: Stretch<Moisture>) -> Bool { stretch.state is :disputed(_, _) }
 
 spec fn ends_after(water: [Stretch<Moisture>], last: Int, since: Moment) -> Bool {
   0 <= last < water.size and since < water[last].period.end
@@ -77,6 +79,12 @@ spec fn allows_long_spell(water: [Stretch<Moisture>], since: Moment, max_dry: Du
     is_long(water, first, last, max_dry)
       and ends_after(water, last, since)
       and never_wet(water, first, last)
+  }
+}
+
+spec fn shows_dry_reading(water: [Stretch<Moisture>], since: Moment) -> Bool {
+  any stretch in water {
+    since < stretch.period.end and (reads_dry(stretch) or reads_both(stretch))
   }
 }
 
@@ -129,10 +137,10 @@ spec fn is_in_order(periods: [Period]) -> Bool {
   }
 }
 
-// Of the spells that end after `since`, one lasts just this long and none lasts longer. Or it's
-// none, and nothing reads dry from then on.
-spec fn is_longest_spell(longest: Duration?, water: [Stretch<Moisture>], since: Moment) -> Bool {
-  length = longest
+// Of the spells that end after `since`, one lasts just this long and none lasts longer. Or no
+// length is given, and nothing reads dry from then on.
+spec fn is_longest_spell(dry_time: DryTime, water: [Stretch<Moisture>], since: Moment) -> Bool {
+  :longest_spell(length) = dry_time
     else return every stretch in water { stretch.period.end <= since or not reads_dry(stretch) }
   (any first: Int, last: Int {
     is_spell(water, first, last)
@@ -215,8 +223,8 @@ pub fn judge(readings: [Sample<Depth>], whole: Period, since: Moment, limit: Lim
   claim (result is :within_limit(_)) == rules_out_long_spell(readings, whole, since, limit)
 
   // Rule 13 of NOTES.md.
-  claim if result is :within_limit(longest) {
-    (longest is none) == not has_dry_reading_in(readings, whole.since(since), limit)
+  claim if result is :within_limit(dry_time) {
+    (dry_time is :never_measured) == not has_dry_reading_in(readings, whole.since(since), limit)
   }
 
   // So the figures that judge_timeline claims are the ones that callers get.
@@ -226,6 +234,7 @@ pub fn judge(readings: [Sample<Depth>], whole: Period, since: Moment, limit: Lim
 
   water = moisture_timeline(readings, whole, limit)
   proof timeline_agrees_with_readings(readings, water, whole, since, limit)
+  proof dry_readings_are_shown(readings, water, whole, since, limit)
   judge_timeline(water, since, limit.max_dry)
 }
 
@@ -258,7 +267,10 @@ fn judge_timeline(water: [Stretch<Moisture>], since: Moment, max_dry: Duration) 
 
   claim if result is :too_long(spells) { lists_spells(spells, water, since, max_dry) }
   claim if result is :open(doubts) { lists_doubts(doubts, water, since, max_dry) }
-  claim if result is :within_limit(longest) { is_longest_spell(longest, water, since) }
+  claim if result is :within_limit(dry_time) { is_longest_spell(dry_time, water, since) }
+  claim if result is :within_limit(dry_time) {
+    (dry_time is :never_measured) == not shows_dry_reading(water, since)
+  }
 
   spells = measured_spells(water, since, max_dry)
   long_spells = spells.filter(spell => spell.length() > max_dry)
@@ -267,7 +279,14 @@ fn judge_timeline(water: [Stretch<Moisture>], since: Moment, max_dry: Duration) 
   doubtful = doubtful_runs(water, since, max_dry)
   if not doubtful.is_empty() { return :open(doubtful.map(run => doubt_about(run, water))) }
 
-  :within_limit(spells.map(spell => spell.length()).max())
+  :within_limit(dry_time_of(spells.map(spell => spell.length()).max(), water, since))
+}
+
+fn dry_time_of(longest: Duration?, water: [Stretch<Moisture>], since: Moment) -> DryTime {
+  if longest is some(length) { return :longest_spell(length) }
+  is_disputed =
+    water.any(stretch => since < stretch.period.end and stretch.state is :disputed(_, _))
+  if is_disputed { :only_disputed } else { :never_measured }
 }
 
 spec fn is_ascending(water: [Stretch<Moisture>]) -> Bool {

@@ -43,8 +43,8 @@ fn doubt(
 }
 
 test "reaching the limit's depth or its time isn't passing it" {
-  expect verdict_on("~=====~") == :within_limit(none)
-  expect verdict_on("~ddd=dd~") == :within_limit(3h)
+  expect verdict_on("~=====~") == :within_limit(:never_measured)
+  expect verdict_on("~ddd=dd~") == :within_limit(:longest_spell(3h))
   expect verdict_on("~ddd~", max_dry: 179m) == :too_long([hours(1, 4)])
 }
 
@@ -54,7 +54,7 @@ test "a measured spell settles the answer, whatever the gaps hold" {
 
 test "a YES lists just the spells that are too long, and a NO gives the longest" {
   expect verdict_on("dd~dddd?ddd~ddddd") == :too_long([hours(3, 7), hours(12, 17)])
-  expect verdict_on("~d~ddd~dd~") == :within_limit(3h)
+  expect verdict_on("~d~ddd~dd~") == :within_limit(:longest_spell(3h))
 }
 
 test "a gap neither joins two spells nor parts them" {
@@ -62,7 +62,7 @@ test "a gap neither joins two spells nor parts them" {
 }
 
 test "a gap leaves the answer open only if it could hide a spell that's too long" {
-  expect verdict_on("~???~d?d~") == :within_limit(1h)
+  expect verdict_on("~???~d?d~") == :within_limit(:longest_spell(1h))
   expect verdict_on("~????~") == :open([doubt(1, 5, 0s)])
   expect verdict_on("~ddd?~") == :open([doubt(1, 5, 3h)])
 }
@@ -74,8 +74,9 @@ test "a spell that may reach past the records is open" {
 }
 
 test "a spell or a gap that has ended by the time asked about doesn't count" {
-  expect verdict_on(each("~dddd~", "~????~", "ddddd~", "d~dd?~"), since: 5) == :within_limit(none)
-  expect verdict_on("~ddd~d~", since: 4) == :within_limit(1h)
+  expect verdict_on(each("~dddd~", "~????~", "ddddd~", "d~dd?~"), since: 5)
+    == :within_limit(:never_measured)
+  expect verdict_on("~ddd~d~", since: 4) == :within_limit(:longest_spell(1h))
   expect verdict_on("dddd~dddd", since: 4) == :too_long([hours(5, 9)])
   expect verdict_on("dddd~????~", since: 4) == :open([doubt(5, 9, 0s)])
 }
@@ -83,12 +84,19 @@ test "a spell or a gap that has ended by the time asked about doesn't count" {
 test "a spell that's under way at the time asked about counts from its own beginning" {
   expect verdict_on("~dddd~", since: 4) == :too_long([hours(1, 5)])
   expect verdict_on("~???d~", since: 4) == :open([doubt(1, 5, 1h)])
-  expect verdict_on("~ddd~", since: 3) == :within_limit(3h)
+  expect verdict_on("~ddd~", since: 3) == :within_limit(:longest_spell(3h))
   expect verdict_on("dd~", since: 1) == :open([doubt(0, 2, 2h, earlier: true)])
 }
 
 test "a gap that could hide the end of an old spell leaves the answer open" {
   expect verdict_on("~dddd?~", since: 5) == :open([doubt(1, 6, 4h)])
+}
+
+test "a NO tells of a dispute only if it's in the time asked about, and there's no spell" {
+  expect verdict_on("~!!~", since: each(0, 2)) == :within_limit(:only_disputed)
+  expect verdict_on("~!!~", since: 3) == :within_limit(:never_measured)
+  expect verdict_on("~d!~") == :within_limit(:longest_spell(1h))
+  expect verdict_on("~d!~", since: 2) == :within_limit(:only_disputed)
 }
 
 // Returns every picture that the gaps could be hiding.
@@ -124,37 +132,37 @@ fn verdicts_on(picture: Str, stages: [Stage], since: Moment? = none) -> List<Ver
 
 test "a spell counts from its own beginning to its end or the stage's" {
   expect verdicts_on("~dddddd~", [stage_of(0, 3), stage_of(3, 5), stage_of(5, 8)])
-    == [:within_limit(2h), :too_long([hours(1, 5)]), :too_long([hours(1, 7)])]
+    == [:within_limit(:longest_spell(2h)), :too_long([hours(1, 5)]), :too_long([hours(1, 7)])]
   expect verdicts_on("~?d?dd~", [stage_of(0, 3), stage_of(3, 5), stage_of(5, 7)])
-    == [:within_limit(1h), :open([doubt(1, 5, 2h)]), :open([doubt(1, 6, 3h)])]
+    == [:within_limit(:longest_spell(1h)), :open([doubt(1, 5, 2h)]), :open([doubt(1, 6, 3h)])]
 }
 
 test "a spell that ends as a stage begins isn't that stage's" {
   expect verdicts_on("dddd~", [stage_of(0, 4), stage_of(4, 5)])
-    == [:too_long([hours(0, 4)]), :within_limit(none)]
+    == [:too_long([hours(0, 4)]), :within_limit(:never_measured)]
   expect verdicts_on("dddd?", [stage_of(0, 4), stage_of(4, 5)])
     == [:too_long([hours(0, 4)]), :open([doubt(0, 5, 4h)])]
 }
 
 test "time in no stage ends a spell" {
   expect verdicts_on("ddddddddd", [stage_of(1, 4), stage_of(5, 8)])
-    == [:within_limit(3h), :within_limit(3h)]
+    == [:within_limit(:longest_spell(3h)), :within_limit(:longest_spell(3h))]
 }
 
 test "each hour is judged by its own stage's depth, and a spell by the stage that it reaches" {
   expect verdicts_on("=d====", [stage_of(0, 2), stage_of(2, 6, depth: 0)])
-    == [:within_limit(1h), :too_long([hours(1, 6)])]
+    == [:within_limit(:longest_spell(1h)), :too_long([hours(1, 6)])]
   expect verdicts_on("ddd", [stage_of(0, 2, max_dry: 2h), stage_of(2, 3, max_dry: 179m)])
-    == [:within_limit(2h), :too_long([hours(0, 3)])]
+    == [:within_limit(:longest_spell(2h)), :too_long([hours(0, 3)])]
   expect verdicts_on("!!!!", [stage_of(0, 2, max_dry: 1h), stage_of(2, 4, max_dry: 1h, depth: 31)])
     == [:open([doubt(0, 2, 0s)]), :too_long([hours(2, 4)])]
 }
 
 test "time outside the records is a gap, and their ends leave no other doubt" {
-  expect verdicts_on("d~d", [stage_of(-2, 5)]) == [:within_limit(1h)]
+  expect verdicts_on("d~d", [stage_of(-2, 5)]) == [:within_limit(:longest_spell(1h))]
   expect verdicts_on("d~d", [stage_of(-3, 6)]) == [:open([doubt(-3, 1, 1h), doubt(2, 6, 1h)])]
   expect verdicts_on("", [stage_of(0, 3), stage_of(3, 4)])
-    == [:within_limit(none), :open([doubt(0, 4, 0s)])]
+    == [:within_limit(:never_measured), :open([doubt(0, 4, 0s)])]
 }
 
 test "one long reading serves each stage that it reaches, whatever was read after it" {
@@ -164,7 +172,11 @@ test "one long reading serves each stage that it reaches, whatever was read afte
   ]
   expect judge_stages(readings, [stage_of(0, 2), stage_of(3, 4), stage_of(4, 8)])
       .map(finding => finding.verdict)
-    == [:within_limit(2h), :within_limit(1h), :too_long([hours(3, 8)])]
+    == [
+      :within_limit(:longest_spell(2h)),
+      :within_limit(:longest_spell(1h)),
+      :too_long([hours(3, 8)]),
+    ]
 }
 
 fn periods_since(since: Int) -> List<Period> {
@@ -182,8 +194,9 @@ test "a stage that has ended is left out, and one that's under way begins at the
 
 test "what's left of a stage is judged by the spells that reach into it, whole" {
   stages = [stage_of(0, 2), stage_of(2, 7)]
-  expect verdicts_on(each("~dddd~~", "~????~~"), stages, hour(5)) == [:within_limit(none)]
+  expect verdicts_on(each("~dddd~~", "~????~~"), stages, hour(5))
+    == [:within_limit(:never_measured)]
   expect verdicts_on("~dddd~~", stages, hour(each(2, 4))) == [:too_long([hours(1, 5)])]
   expect verdicts_on("~???d~~", stages, hour(4)) == [:open([doubt(1, 5, 1h)])]
-  expect verdicts_on("~~ddd~~", stages, hour(4)) == [:within_limit(3h)]
+  expect verdicts_on("~~ddd~~", stages, hour(4)) == [:within_limit(:longest_spell(3h))]
 }

@@ -198,9 +198,11 @@ fn verdict_text(verdict: Verdict, limit: Limit) -> Text {
       detail: "all measured",
     }))
     :open(doubts) => section("{question} OPEN", doubts.map(doubt => doubt_row(doubt)))
-    :within_limit(some(longest)) =>
+    :within_limit(:longest_spell(longest)) =>
       section("{question} NO, the longest measured spell was {length_text(longest)}", [])
-    :within_limit(none) => section("{question} NO, it was never measured that dry", [])
+    :within_limit(:only_disputed) =>
+      section("{question} NO, it was measured that dry only where records disagree", [])
+    :within_limit(:never_measured) => section("{question} NO, it was never measured that dry", [])
   }
 }
 

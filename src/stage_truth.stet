@@ -64,10 +64,10 @@ spec fn Season.lists(
     }
 }
 
-// One of the stage's measured spells lasts just this long and none lasts longer, or it's none and
-// no moment of the stage is measured dry.
-spec fn Season.is_longest(self, longest: Duration?, stage: Period) -> Bool {
-  length = longest else return every moment: Moment {
+// One of the stage's measured spells lasts just this long and none lasts longer, or no length is
+// given and no moment of the stage is measured dry.
+spec fn Season.is_longest(self, dry_time: DryTime, stage: Period) -> Bool {
+  :longest_spell(length) = dry_time else return every moment: Moment {
     if stage.includes(moment) { not @is_dry(moment, :measured) }
   }
 
@@ -89,7 +89,15 @@ spec fn Season.explains(self, verdict: Verdict, stage: Stage) -> Bool {
   match verdict {
     :too_long(spells) => spells.size > 0 and @lists(spells, stage.period, max_dry, :measured)
     :open(doubts) => @lists(doubts.map(doubt => doubt.period), stage.period, max_dry, :possible)
-    :within_limit(longest) => @is_longest(longest, stage.period)
+    :within_limit(dry_time) => @is_longest(dry_time, stage.period)
+  }
+}
+
+// A NO says "never measured" just when no reading in its stage is below the limit.
+spec fn tells_of_dry_readings(finding: Finding, readings: [Sample<Depth>]) -> Bool {
+  stage = finding.stage
+  if finding.verdict is :within_limit(dry_time) {
+    (dry_time is :never_measured) == not has_dry_reading_in(readings, stage.period, stage.limit)
   }
 }
 

@@ -19,12 +19,7 @@ pub fn judge_stages_since(
   }
 
   // Rule 13 of NOTES.md.
-  claim every finding in result {
-    if finding.verdict is :within_limit(longest) {
-      (longest is none)
-        == not has_dry_reading_in(readings, finding.stage.period, finding.stage.limit)
-    }
-  }
+  claim every finding in result { tells_of_dry_readings(finding, readings) }
 
   cutoff = since else return judge_stages(readings, stages)
   pieces = cut_at(stages, cutoff)
@@ -68,6 +63,8 @@ pub fn judge_stages(readings: [Sample<Depth>], stages: [Stage]) -> List<Finding>
       and Season { readings, stages }.explains(finding.verdict, stages[at])
   }
 
+  claim every finding in result { tells_of_dry_readings(finding, readings) }
+
   season: ProofOnly<Season> = proof_only(Season { readings, stages })
   var findings = List<Finding>(), window = Window.new(readings)
   var measured = List<Spell>(), possible = List<Spell>()
@@ -80,11 +77,13 @@ pub fn judge_stages(readings: [Sample<Depth>], stages: [Stage]) -> List<Finding>
     water = moisture_timeline(window.advance(stage.period), stage.period, stage.limit)
     prove follows_readings(water, readings, stage.limit)
     proof stage_follows_season(season, water, at)
+    proof dry_readings_are_shown(readings, water, stage.period, stage.period.start, stage.limit)
     carry_on(edit measured, water, stage.period, :measured, season)
     carry_on(edit possible, water, stage.period, :possible, season)
     proof spells_lead_to_next_stage(season, measured, at, :measured)
     proof spells_lead_to_next_stage(season, possible, at, :possible)
-    findings.push(Finding { stage, verdict: stage_verdict(measured, possible, stage, season) })
+    verdict = stage_verdict(measured, possible, water, stage, season)
+    findings.push(Finding { stage, verdict })
   }
 
   findings
@@ -200,18 +199,32 @@ fn carry_on(
 fn stage_verdict(
   measured: [Spell],
   possible: [Spell],
+  water: [Stretch<Moisture>],
   stage: Stage,
   season: ProofOnly<Season>,
 ) -> Verdict {
   proved require season.are_stage_spells(measured, stage.period, :measured)
   proved require season.are_stage_spells(possible, stage.period, :possible)
+  proved require timeline.fills(water, stage.period.start, stage.period.end)
+  proved require season.agrees_with(water, :measured)
 
   claim season.decides(result, stage)
   claim season.explains(result, stage)
+  claim if result is :within_limit(dry_time) {
+    (dry_time is :never_measured) == not shows_dry_reading(water, stage.period.start)
+  }
 
   proof spells_are_complete(season, measured, stage, :measured)
   proof spells_are_complete(season, possible, stage, :possible)
   proof measured_spells_are_possible(season, stage)
+
+  // The stretch that has a spell's last moment reads dry.
+  prove if measured.size > 0 { shows_dry_reading(water, stage.period.start) } by {
+    spec moment = measured[0].period.end - 1us
+    prove stage.period.includes(moment) and season.is_dry(moment, :measured)
+    spec at = index_at(water, moment)
+    prove at < water.size and water[at].period.includes(moment)
+  }
 
   max_dry = stage.limit.max_dry
   long_spells = measured.filter(spell => spell.period.length() > max_dry)
@@ -220,7 +233,8 @@ fn stage_verdict(
   doubtful = possible.filter(spell => spell.period.length() > max_dry)
   if not doubtful.is_empty() { return :open(doubtful.map(spell => spell.doubt())) }
 
-  :within_limit(measured.map(spell => spell.period.length()).max())
+  longest = measured.map(spell => spell.period.length()).max()
+  :within_limit(dry_time_of(longest, water, stage.period.start))
 }
 
 // Under a plan, time outside the records is a gap like any other, and is part of the spell.

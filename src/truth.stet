@@ -131,8 +131,8 @@ pub proof fn no_gap_overturns_an_answer(
   }
 }
 
-// The timeline is dry just where the water was measured dry, and wet just where it was measured
-// wet.
+// The timeline is dry just where the water was measured dry, wet just where it was measured wet,
+// and disputed just where it has readings of both kinds.
 spec fn follows_readings(
   water: [Stretch<Moisture>],
   readings: [Sample<Depth>],
@@ -143,6 +143,9 @@ spec fn follows_readings(
       if stretch.period.includes(moment) {
         reads_dry(stretch) == is_measured_dry(readings, moment, limit)
           and reads_wet(stretch) == is_measured_wet(readings, moment, limit)
+          and reads_both(stretch)
+            == (has_dry_reading(readings, moment, limit)
+              and has_wet_reading(readings, moment, limit))
       }
     }
   }
@@ -211,6 +214,38 @@ proof fn timeline_agrees_with_readings(
 
   // The last stretch says what was measured at the period's end.
   prove water[water.size - 1].period.includes(whole.end - 1us)
+}
+
+proof fn dry_readings_are_shown(
+  readings: [Sample<Depth>],
+  water: [Stretch<Moisture>],
+  whole: Period,
+  since: Moment,
+  limit: Limit,
+) {
+  require timeline.fills(water, whole.start, whole.end), follows_readings(water, readings, limit)
+  require whole.includes(since)
+
+  claim shows_dry_reading(water, since) == has_dry_reading_in(readings, whole.since(since), limit)
+
+  prove is_ascending(water)
+  prove every stretch in water {
+    if since < stretch.period.end and (reads_dry(stretch) or reads_both(stretch)) {
+      has_dry_reading_in(readings, whole.since(since), limit)
+    }
+  } by {
+    spec moment = max(since, stretch.period.start)
+    prove whole.since(since).includes(moment) and stretch.period.includes(moment)
+  }
+
+  prove every moment: Moment {
+    if whole.since(since).includes(moment) and has_dry_reading(readings, moment, limit) {
+      shows_dry_reading(water, since)
+    }
+  } by {
+    spec at = index_at(water, moment)
+    prove at < water.size and water[at].period.includes(moment)
+  }
 }
 
 proof fn beginning_was_read(
