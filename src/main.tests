@@ -176,6 +176,25 @@ test "an empty trace says so, and one that can't be read stops the report" with 
   })
 }
 
+const north_record = "D north 2026-06-01T00:00 1440 30 20 -40 -60 10"
+
+test "an empty trace among others is reported, and the report is unchanged" with scenarios {
+  stdout = """
+    Field north, 2026-06-01 00:00 to 2026-06-06 00:00
+      Water
+        2026-06-01 00:00 to 2026-06-03 00:00          2d  flooded      between 20 and 30 mm
+        2026-06-03 00:00 to 2026-06-05 00:00          2d  underground  between -60 and -40 mm
+        2026-06-05 00:00 to 2026-06-06 00:00          1d  flooded      10 mm
+
+    """
+  with_tool(() => {
+    write_file("t.trace", trace_of([north_record]))
+    write_file("south.trace", "")
+    expect run_command("t.trace south.trace")
+      == CommandResult { exit_code: 1, stdout, stderr: "south.trace: no records\n" }
+  })
+}
+
 // Returns what follows the question, for hourly readings and any from a second logger.
 fn answer_for(readings: Str, second: Str = "?") -> Text {
   input = trace_of(["D a 2026-06-01T00:00 60 {readings}", "D a 2026-06-01T00:00 60 {second}"])
@@ -642,7 +661,6 @@ test "only a plan's first bad line is reported, and there's no report" with scen
   })
 }
 
-const north_record = "D north 2026-06-01T00:00 1440 30 20 -40 -60 10"
 const tillering = "tillering 2026-06-01T00:00 2026-06-03T00:00 -150 2d"
 const flowering = "flowering 2026-06-03T00:00 2026-06-06T00:00 0 6h"
 
