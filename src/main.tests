@@ -169,7 +169,12 @@ test "one dispute is one row, even if the records' steps are staggered" with sce
 
 test "an empty trace says so, and one that can't be read stops the report" with scenarios {
   with_tool(() => {
-    expect run_command("-") == CommandResult { stdout: "There are no readable records.\n" }
+    expect run_command("-") == CommandResult {
+      exit_code: 1,
+      stdout: "There are no readable records.\n",
+      stderr: "-: no records\n",
+    }
+
     expect run_command("- x", input: trace_of(["D a 2026-06-01T00:00 60 1"]))
       == CommandResult { exit_code: 2, stderr: "paddy: \"x\": no such file or folder\n" }
     expect run_command("").exit_code == 2
@@ -192,6 +197,18 @@ test "an empty trace among others is reported, and the report is unchanged" with
     write_file("south.trace", "")
     expect run_command("t.trace south.trace")
       == CommandResult { exit_code: 1, stdout, stderr: "south.trace: no records\n" }
+  })
+}
+
+test "each trace with only blank lines is reported, wherever it comes" with scenarios {
+  blank = each("", "\n", " \t\r\n\n ", "\u{feff}", "\u{feff}\r\n")
+  traces = each("blank - t.trace", "blank t.trace -", "t.trace blank -")
+  with_tool(() => {
+    write_file("t.trace", "\n{trace_of([north_record])}\n")
+    write_file("blank", blank)
+    stdout = run_command("t.trace").stdout
+    expect run_command(traces, input: blank)
+      == CommandResult { exit_code: 1, stdout, stderr: "blank: no records\n-: no records\n" }
   })
 }
 
@@ -619,7 +636,12 @@ test "the summary is in order of answer and then of name, with stages in order" 
 
 test "there are said to be no readable records only if there's no field to print" with scenarios {
   with_tool(() => {
-    expect run_plan([], []) == CommandResult { stdout: "There are no readable records.\n" }
+    expect run_plan([], []) == CommandResult {
+      exit_code: 1,
+      stdout: "There are no readable records.\n",
+      stderr: "t.trace: no records\n",
+    }
+
     expect run_plan(["damaged"], [""]).stdout == """
       There are no readable records.
 
@@ -1092,9 +1114,10 @@ test "the command prints the model's report, and where each damaged record is" (
     expect model.with_disputes_checked(outcome.stdout, records)
       == model.expected_report(records, question)
 
-    places = model.damaged_places(records)
-    expect outcome.stderr.lines().map(line => copy line.cut_text(": damaged record: ").0) == places
-    expect outcome.exit_code == if places.is_empty() { 0 } else { 1 }
+    complaints = model.complaints(records)
+    expect outcome.stderr.lines().map(line => copy line.cut_text(": damaged record: ").0)
+      == complaints
+    expect outcome.exit_code == if complaints.is_empty() { 0 } else { 1 }
   })
 }
 
@@ -1108,7 +1131,7 @@ test "the command prints the model's report under a plan" (
     outcome = run_command("one two --plan plan")
     expect model.with_disputes_checked(outcome.stdout, records)
       == model.expected_plan_report(records, crops)
-    expect outcome.exit_code == if model.damaged_places(records).is_empty() { 0 } else { 1 }
+    expect outcome.exit_code == if model.complaints(records).is_empty() { 0 } else { 1 }
   })
 }
 

@@ -78,16 +78,18 @@ fn place_of(records: [Logged], at: Int) -> Text {
   "{trace_names[trace]}:{trace_text(records[..at + 1], trace).count("\n")}"
 }
 
-// In the order in which they're read.
-pub fn damaged_places(records: [Logged]) -> List<Text> {
-  var places = List<Text>()
-  for trace in 0..trace_names.size {
+// The place of each damaged record and the message for each empty trace, in the order in which
+// they're read.
+pub fn complaints(records: [Logged]) -> List<Text> {
+  var found = List<Text>()
+  for trace, name in trace_names {
+    if not records.any(logged => logged.trace == trace) { found.push("{name}: no records") }
     for at, logged in records {
-      if logged.trace == trace and logged.flaw is not none { places.push(place_of(records, at)) }
+      if logged.trace == trace and logged.flaw is not none { found.push(place_of(records, at)) }
     }
   }
 
-  places
+  found
 }
 
 // What an intact record says of one slot, about the water if it has no gate.
