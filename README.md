@@ -38,7 +38,9 @@ A damaged record is reported on standard error by file and line, and is left out
 
     samples/damaged.trace:3: damaged record: its checksum doesn't match
 
-The exit code is 1 if a record was damaged, 2 for a wrong option, a plan that's refused or a file that can't be read, 3 if the output couldn't be written, and otherwise 0. If the output's reader stops early, as `head` does, the command ends quietly by SIGPIPE, which a shell shows as 141.
+A trace with no lines or only blank ones, as a failed download leaves, is reported there as `FILE: no records`. Standard input is named `-`. That doesn't change the report.
+
+The exit code is 1 if a record was damaged or a trace was empty, 2 for a wrong option, a plan that's refused or a file that can't be read, 3 if the output couldn't be written, and otherwise 0. If the output's reader stops early, as `head` does, the command ends quietly by SIGPIPE, which a shell shows as 141.
 
 ## A limit for each growth stage
 

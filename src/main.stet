@@ -54,20 +54,27 @@ fn read_plan(file: cli.File) -> Plan {
   stages
 }
 
-// Reports each damaged record on standard error, and carries on with the next line.
-fn read_traces(traces: [cli.FileOrDash], names: [Text]) -> Farm {
-  var farm = Farm.new()
+// Reports each damaged record and each empty trace on standard error, and carries on. Also returns
+// whether any trace was empty.
+fn read_traces(traces: [cli.FileOrDash], names: [Text]) -> (Farm, Bool) {
+  var farm = Farm.new(), has_empty_trace = false
   for index, file in traces {
-    var position = Position { trace: index, line: 0 }
+    var position = Position { trace: index, line: 0 }, is_empty = true
     io.reader_or_stdin(file.path()).each_line(line => {
       position.line += 1
+      is_empty = is_empty and line.trim().is_empty()
       farm.add_line(line, position) catch damage {
         io.print_error("{position.text(names)}: damaged record: {record.explain(damage)}")
       }
     })
+
+    if is_empty {
+      io.print_error("{names[index]}: no records")
+      has_empty_trace = true
+    }
   }
 
-  farm
+  (farm, has_empty_trace)
 }
 
 fn main() -> u8 {
@@ -82,7 +89,10 @@ fn main() -> u8 {
   }
 
   names = options.traces.map(file => printf.replace_control_chars(file.text()))
-  farm = read_traces(options.traces, names) catch e { return io.report(2, "paddy: {e}") }
+  (farm, has_empty_trace) = read_traces(options.traces, names) catch e {
+    return io.report(2, "paddy: {e}")
+  }
+
   output = match crop_plan {
     some(given) => report.text_under_plan(farm, given, options.since_time(), names)
     none => report.text(farm, options.dry_limit(), options.since_time(), names)
@@ -92,5 +102,5 @@ fn main() -> u8 {
     return io.report(3, "paddy: the output is incomplete: {e}")
   }
 
-  if farm.damaged_count > 0 { 1 } else { 0 }
+  if farm.damaged_count > 0 or has_empty_trace { 1 } else { 0 }
 }
