@@ -142,6 +142,8 @@ Proved of `--since`, for every input:
 
 Only tested:
 - Reading the options and the files, counting lines, reading START, the reason that's given for damage or for refusing a plan, and the exit codes.
+- That a plan's byte-order marks change nothing, on generated plans, and which invisible characters are refused in a FIELD, for each character up to U+FFFF.
+- Refusing an option that's given twice, and reporting an empty trace.
 - That a record is damaged if it's cut short, loses a byte or has one changed. Each such change is tried on one record. No checksum can catch all damage.
 - That the report cuts and judges each field at the TIME of `--since`, which fields it says have "no records since" then, and that an early TIME leaves the whole report the same.
 - All that's printed, and that each timeline and answer is printed under its own field and gate. On generated traces with several files, fields, steps and gates, the whole report is compared with a simple model (src/model.tests). That covers the depths, the records that a dispute names, the answer and its figures, and where each damaged record is. The same is done with generated plans, and with generated times for `--since`.
