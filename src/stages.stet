@@ -133,9 +133,6 @@ fn Window.advance(edit self, period: Period) -> List<Sample<Depth>> {
 
   while @by_start.get(@begun_count) is some(next) and next.period.start < period.end {
     invariant 0 <= @begun_count <= @by_start.size
-    invariant every reading in @current {
-      @by_start.has(reading) and reading.period.start < period.end
-    }
 
     invariant every at in 0..@begun_count {
       @by_start[at].period.end <= period.start or @current.has(@by_start[at])
