@@ -64,5 +64,5 @@ The rest:
 - A dispute isn't damage, and doesn't change the exit code.
 - Fields and gates are printed in order of their names, which are compared byte for byte.
 - Blank lines are skipped. A trace has no comments, since damage could turn a record into one and hide it.
-- A trace with only damaged lines isn't said to have "no records", but one with only a byte-order mark is.
+- A trace with only damaged lines isn't said to have "no records", but one with only a byte-order mark is. So is a second `-`, once the first has read all of standard input.
 - If any trace can't be read, no report is printed.
