@@ -46,7 +46,7 @@ assert damaged.returncode == 1 and damaged.stderr.count("damaged record") == 100
 
 
 # Each stage is (field, first minute, minute after its last, limit and max-dry).
-def run_plan(bodies, stages, options=()):
+def run_plan(bodies, stages, options=(), outcome=(0, "")):
     def time(minute):
         return f"{datetime.datetime(2026, 1, 1) + datetime.timedelta(minutes=minute):%Y-%m-%dT%H:%M}"
 
@@ -54,7 +54,7 @@ def run_plan(bodies, stages, options=()):
         for field, start, end, limit in stages:
             plan.write(f"{field} s {time(start)} {time(end)} {limit}\n")
     done = run(bodies, options=("--plan", "large.plan", *options))
-    assert (done.returncode, done.stderr) == (0, "")
+    assert (done.returncode, done.stderr) == outcome
     return done.stdout
 
 
@@ -80,7 +80,9 @@ overlapped = run_plan(
 )
 assert overlapped.count("too dry") == 1 and "100d  too dry" in overlapped
 
-unrecorded = run_plan([], ((f"f{field}", 0, 60, "0 1h") for field in range(100_000)))
+unrecorded = run_plan(
+    [], ((f"f{field}", 0, 60, "0 1h") for field in range(100_000)), outcome=(1, "-: no records\n")
+)
 assert unrecorded.count(", no records\n") == unrecorded.count(": NO\n") == 100_000
 
 # The year's last week is asked about from the third of its dry days.
