@@ -83,14 +83,14 @@ pub fn in_summary_order(assessments: [Assessment]) -> List<Assessment> {
   assessments.sorted_by(assessed => Int(assessed.answer()))
 }
 
-// Rule 9 of NOTES.md.
+// Rule 8 of NOTES.md.
 pub proof fn summary_has_each_field_once(farm: Farm, plan: Plan, since: Moment?) {
   claim if assess(farm, plan, since) returns assessments {
     has_each_field_once(in_summary_order(assessments), farm, plan)
   }
 }
 
-// Rule 8 of NOTES.md.
+// Rule 7 of NOTES.md.
 pub proof fn cutting_a_stage_keeps_the_answer(
   field: Text,
   readings: [Sample<Depth>],

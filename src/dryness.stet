@@ -222,7 +222,7 @@ pub fn judge(readings: [Sample<Depth>], whole: Period, since: Moment, limit: Lim
   claim if result is :too_long(spells) { are_long_spells(spells, readings, since, limit) }
   claim (result is :within_limit(_)) == rules_out_long_spell(readings, whole, since, limit)
 
-  // Rule 13 of NOTES.md.
+  // Rule 6 of NOTES.md.
   claim if result is :within_limit(dry_time) {
     (dry_time is :never_measured) == not has_dry_reading_in(readings, whole.since(since), limit)
   }

@@ -59,7 +59,7 @@ fn field_text(farm: Farm, name: Str, limit: Limit?, since: Moment?, trace_names:
   output
 }
 
-// Rule 11 of NOTES.md, for a field's heading, its timelines and its answer for a limit.
+// Rule 9 of NOTES.md, for a field's heading, its timelines and its answer for a limit.
 pub proof fn an_early_time_changes_no_field(
   farm: Farm,
   name: Text,

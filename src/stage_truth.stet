@@ -142,7 +142,7 @@ spec fn was_too_long(spell: Period, truth: Truth, stages: [Stage], stage: Stage)
     and was_dry_in_stages(spell, truth, stages)
 }
 
-// Rule 7 of NOTES.md. Whatever the water did in the gaps, each spell under a stage's YES happened,
+// Rule 5 of NOTES.md. Whatever the water did in the gaps, each spell under a stage's YES happened,
 // and under a NO none was too long by the stage's end.
 pub proof fn no_gap_overturns_a_stage(
   readings: [Sample<Depth>],
@@ -223,7 +223,7 @@ pub proof fn cutting_keeps_the_verdicts(
   cutting_keeps_long_spells(whole, cut, at, since, :possible)
 }
 
-// Rule 11 of NOTES.md, for a field's stages.
+// Rule 9 of NOTES.md, for a field's stages.
 pub proof fn an_early_time_changes_no_finding(
   readings: [Sample<Depth>],
   stages: [Stage],

@@ -18,7 +18,7 @@ pub fn judge_stages_since(
       and Season { readings, stages }.explains(finding.verdict, finding.stage)
   }
 
-  // Rule 13 of NOTES.md.
+  // Rule 6 of NOTES.md.
   claim every finding in result { tells_of_dry_readings(finding, readings) }
 
   cutoff = since else return judge_stages(readings, stages)

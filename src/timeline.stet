@@ -92,7 +92,7 @@ pub fn build_since<T: Equal + Copy + Owned>(
   claim fills(result, since, whole.end)
   claim every stretch in result { is_faithful(stretch, samples) }
 
-  // Rule 10 of NOTES.md.
+  // Rule 9 of NOTES.md, for the labels.
   claim if build(samples, whole) returns uncut {
     every stretch in result {
       any original in uncut {
