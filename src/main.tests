@@ -1,9 +1,31 @@
 // These tests run the real main on a simulated machine.
-import server/scenarios { CommandResult, run_command, write_file }
+import server/scenarios { CommandResult }
 import ./helpers { sealed }
 import ./model
 
-fn with_tool(scene: fn()) { scenarios.run(main, autostart: false, scene) }
+data File { name: Text, contents: List<u8> }
+
+fn file(name: Str, contents: [u8]) -> File { File { name, contents } }
+
+// Runs the command on a new machine, which has `trace` in t.trace, the lines of `plan` in
+// crop.plan, and any other `files`.
+fn run(
+  arguments: Str,
+  trace: [u8]? = none,
+  plan: [Str]? = none,
+  files: [File] = [],
+  input: [u8] = [],
+) -> CommandResult {
+  var outcome = CommandResult {}
+  scenarios.run(main, autostart: false, () => {
+    if trace is some(contents) { scenarios.write_file("t.trace", contents) }
+    if plan is some(lines) { scenarios.write_file("crop.plan", lines.join("\n")) }
+    for other in files { scenarios.write_file(other.name, other.contents) }
+    outcome = scenarios.run_command(arguments, input)
+  })
+
+  outcome
+}
 
 fn trace_of(bodies: [Str]) -> Text { bodies.map(body => "{sealed(body)}\n").join("") }
 
@@ -35,9 +57,7 @@ test "each field has a timeline for its water and for each gate" with scenarios 
         2026-06-01 00:00 to 2026-06-01 01:00          1h  closed
 
     """
-  with_tool(() => {
-    expect run_command("-", input: input) == CommandResult { stdout }
-  })
+  expect run("-", input: input) == CommandResult { stdout }
 }
 
 test "a damaged record is reported by file and line, and leaves a gap" with scenarios {
@@ -57,15 +77,10 @@ test "a damaged record is reported by file and line, and leaves a gap" with scen
     two:3: damaged record: it doesn't end in a checksum, and may have been cut short
 
     """
-  with_tool(() => {
-    write_file("one", trace_of(["D a 2026-06-01T00:00 60 -10"]))
-    write_file("two", concat([
-      "\r\n{lost_sign}\r\n",
-      [0xff, 0, '\n'],
-      sealed("D a 2026-06-01T02:00 60 -30"),
-    ]))
-    expect run_command("one two") == CommandResult { exit_code: 1, stdout, stderr }
-  })
+  one = trace_of(["D a 2026-06-01T00:00 60 -10"])
+  two = concat(["\r\n{lost_sign}\r\n", [0xff, 0, '\n'], sealed("D a 2026-06-01T02:00 60 -30")])
+  expect run("one two", files: [file("one", one), file("two", two)])
+    == CommandResult { exit_code: 1, stdout, stderr }
 }
 
 test "each kind of damage is explained" with scenarios {
@@ -96,9 +111,7 @@ test "each kind of damage is explained" with scenarios {
     -:8: damaged record: it ends after the year 9999
 
     """
-  with_tool(() => {
-    expect run_command("-", input: input) == CommandResult { exit_code: 1, stdout, stderr }
-  })
+  expect run("-", input: input) == CommandResult { exit_code: 1, stdout, stderr }
 }
 
 test "traces that overlap are merged, and a disagreement names both records" with scenarios {
@@ -112,18 +125,11 @@ test "traces that overlap are merged, and a disagreement names both records" wit
         2026-06-01 02:00 to 2026-06-01 03:00          1h  disputed     one:2 says open, but two:1 says closed
 
     """
-  with_tool(() => {
-    write_file("one", trace_of([
-      "D a 2026-06-01T00:00 60 -1 ? -3",
-      "G a 2026-06-01T02:00 drain o60",
-    ]))
-    write_file("two", trace_of([
-      "G a 2026-06-01T00:00 drain c180",
-      "D a 2026-06-01T00:00 60 -1 -2 3",
-    ]))
-    expect run_command("one two") == CommandResult { stdout }
-    expect run_command("one one") == run_command("one")
-  })
+  one = trace_of(["D a 2026-06-01T00:00 60 -1 ? -3", "G a 2026-06-01T02:00 drain o60"])
+  two = trace_of(["G a 2026-06-01T00:00 drain c180", "D a 2026-06-01T00:00 60 -1 -2 3"])
+  files = [file("one", one), file("two", two)]
+  expect run("one two", files: files) == CommandResult { stdout }
+  expect run("one one", files: files) == run("one", files: files)
 }
 
 test "a dispute gets a new row when other records take it over" with scenarios {
@@ -138,9 +144,7 @@ test "a dispute gets a new row when other records take it over" with scenarios {
         2026-06-01 01:00 to 2026-06-01 02:00          1h  disputed     -:1 says closed, but -:3 says open
 
     """
-  with_tool(() => {
-    expect run_command("-", input: input).stdout.ends_with(ending)
-  })
+  expect run("-", input: input).stdout.ends_with(ending)
 }
 
 test "one dispute is one row, even if the records' steps are staggered" with scenarios {
@@ -162,23 +166,19 @@ test "one dispute is one row, even if the records' steps are staggered" with sce
         2026-06-01 06:00 to 2026-06-01 07:00          1h  open
 
     """
-  with_tool(() => {
-    expect run_command("-", input: input) == CommandResult { stdout }
-  })
+  expect run("-", input: input) == CommandResult { stdout }
 }
 
 test "an empty trace says so, and one that can't be read stops the report" with scenarios {
-  with_tool(() => {
-    expect run_command("-") == CommandResult {
-      exit_code: 1,
-      stdout: "There are no readable records.\n",
-      stderr: "-: no records\n",
-    }
+  expect run("-") == CommandResult {
+    exit_code: 1,
+    stdout: "There are no readable records.\n",
+    stderr: "-: no records\n",
+  }
 
-    expect run_command("- x", input: trace_of(["D a 2026-06-01T00:00 60 1"]))
-      == CommandResult { exit_code: 2, stderr: "paddy: \"x\": no such file or folder\n" }
-    expect run_command("").exit_code == 2
-  })
+  expect run("- x", input: trace_of(["D a 2026-06-01T00:00 60 1"]))
+    == CommandResult { exit_code: 2, stderr: "paddy: \"x\": no such file or folder\n" }
+  expect run("").exit_code == 2
 }
 
 const north_record = "D north 2026-06-01T00:00 1440 30 20 -40 -60 10"
@@ -192,89 +192,76 @@ test "an empty trace among others is reported, and the report is unchanged" with
         2026-06-05 00:00 to 2026-06-06 00:00          1d  flooded      10 mm
 
     """
-  with_tool(() => {
-    write_file("t.trace", trace_of([north_record]))
-    write_file("south.trace", "")
-    expect run_command("t.trace south.trace")
-      == CommandResult { exit_code: 1, stdout, stderr: "south.trace: no records\n" }
-  })
+  expect run("t.trace south.trace", trace_of([north_record]), files: [file("south.trace", "")])
+    == CommandResult { exit_code: 1, stdout, stderr: "south.trace: no records\n" }
 }
 
 test "each trace with only blank lines is reported, wherever it comes" with scenarios {
   blank = each("", "\n", " \t\r\n\n ", "\u{feff}", "\u{feff}\r\n")
   traces = each("blank - t.trace", "blank t.trace -", "t.trace blank -")
-  with_tool(() => {
-    write_file("t.trace", "\n{trace_of([north_record])}\n")
-    write_file("blank", blank)
-    stdout = run_command("t.trace").stdout
-    expect run_command(traces, input: blank)
-      == CommandResult { exit_code: 1, stdout, stderr: "blank: no records\n-: no records\n" }
-  })
+  trace = "\n{trace_of([north_record])}\n"
+  stdout = run("t.trace", trace).stdout
+  expect run(traces, trace, files: [file("blank", blank)], input: blank)
+    == CommandResult { exit_code: 1, stdout, stderr: "blank: no records\n-: no records\n" }
 }
 
 // Returns what follows the question, for hourly readings and any from a second logger.
 fn answer_for(readings: Str, second: Str = "?") -> Text {
   input = trace_of(["D a 2026-06-01T00:00 60 {readings}", "D a 2026-06-01T00:00 60 {second}"])
-  outcome = run_command("- --limit -150 --max-dry 2h", input: input)
+  outcome = run("- --limit -150 --max-dry 2h", input: input)
   expect outcome.exit_code == 0
   question = "  Drier than -150 mm (below the surface) for over 2h? "
   outcome.stdout.cut_text(question).1 else panic("the question wasn't printed")
 }
 
 test "the answer about the limit comes with its reasons" with scenarios {
-  with_tool(() => {
-    expect answer_for("0 -151 -160 -170 0") == """
-      YES
-          2026-06-01 01:00 to 2026-06-01 04:00          3h  too dry      all measured
+  expect answer_for("0 -151 -160 -170 0") == """
+    YES
+        2026-06-01 01:00 to 2026-06-01 04:00          3h  too dry      all measured
 
-      """
-    expect answer_for("-151 0 -151 ? -170 0 -151") == """
-      OPEN
-          2026-06-01 00:00 to 2026-06-01 01:00          1h  can't tell   1h measured dry, no records before it
-          2026-06-01 02:00 to 2026-06-01 05:00          3h  can't tell   2h measured dry, 1h in gaps
-          2026-06-01 06:00 to 2026-06-01 07:00          1h  can't tell   1h measured dry, no records after it
+    """
+  expect answer_for("-151 0 -151 ? -170 0 -151") == """
+    OPEN
+        2026-06-01 00:00 to 2026-06-01 01:00          1h  can't tell   1h measured dry, no records before it
+        2026-06-01 02:00 to 2026-06-01 05:00          3h  can't tell   2h measured dry, 1h in gaps
+        2026-06-01 06:00 to 2026-06-01 07:00          1h  can't tell   1h measured dry, no records after it
 
-      """
-    expect answer_for("0 -151 ? 0") == "NO, the longest measured spell was 1h\n"
-    expect answer_for("0 -150 ? 0") == "NO, it was never measured that dry\n"
-  })
+    """
+  expect answer_for("0 -151 ? 0") == "NO, the longest measured spell was 1h\n"
+  expect answer_for("0 -150 ? 0") == "NO, it was never measured that dry\n"
 }
 
 test "a gap at either end of the records leaves the answer open" with scenarios {
-  with_tool(() => {
-    expect answer_for("? 0 ?") == """
-      OPEN
-          2026-06-01 00:00 to 2026-06-01 01:00          1h  can't tell   0m measured dry, 1h in gaps, no records before it
-          2026-06-01 02:00 to 2026-06-01 03:00          1h  can't tell   0m measured dry, 1h in gaps, no records after it
+  expect answer_for("? 0 ?") == """
+    OPEN
+        2026-06-01 00:00 to 2026-06-01 01:00          1h  can't tell   0m measured dry, 1h in gaps, no records before it
+        2026-06-01 02:00 to 2026-06-01 03:00          1h  can't tell   0m measured dry, 1h in gaps, no records after it
 
-      """
-    expect answer_for("? ?") == """
-      OPEN
-          2026-06-01 00:00 to 2026-06-01 02:00          2h  can't tell   0m measured dry, 2h in gaps, no records before it, no records after it
+    """
+  expect answer_for("? ?") == """
+    OPEN
+        2026-06-01 00:00 to 2026-06-01 02:00          2h  can't tell   0m measured dry, 2h in gaps, no records before it, no records after it
 
-      """
-  })
+    """
 }
 
 test "readings that differ still count if they're on the same side of the limit" with scenarios {
-  with_tool(() => {
-    expect answer_for("0 -200 -200 -200 0", second: "0 -201 -201 -201 0") == """
-      YES
-          2026-06-01 01:00 to 2026-06-01 04:00          3h  too dry      all measured
+  expect answer_for("0 -200 -200 -200 0", second: "0 -201 -201 -201 0") == """
+    YES
+        2026-06-01 01:00 to 2026-06-01 04:00          3h  too dry      all measured
 
-      """
-    expect answer_for("0 -200 0", second: "0 -201 0") == "NO, the longest measured spell was 1h\n"
-    expect answer_for("9 9 9", second: "-150 8 8") == "NO, it was never measured that dry\n"
-    expect answer_for("0 -151 -151 -151 0", second: "0 -160 -150 -160 0") == """
-      OPEN
-          2026-06-01 01:00 to 2026-06-01 04:00          3h  can't tell   2h measured dry, 1h in gaps
+    """
+  expect answer_for("0 -200 0", second: "0 -201 0") == "NO, the longest measured spell was 1h\n"
+  expect answer_for("9 9 9", second: "-150 8 8") == "NO, it was never measured that dry\n"
+  expect answer_for("0 -151 -151 -151 0", second: "0 -160 -150 -160 0") == """
+    OPEN
+        2026-06-01 01:00 to 2026-06-01 04:00          3h  can't tell   2h measured dry, 1h in gaps
 
-      """
-  })
+    """
 }
 
 test "a NO doesn't deny a dry reading that's disputed" with scenarios {
-  bodies = ["D a 2026-06-01T00:00 60 5 6 5", "D a 2026-06-01T01:00 60 -200"]
+  trace = trace_of(["D a 2026-06-01T00:00 60 5 6 5", "D a 2026-06-01T01:00 60 -200"])
   stdout = """
     Field a, 2026-06-01 00:00 to 2026-06-01 03:00
       Water
@@ -284,10 +271,7 @@ test "a NO doesn't deny a dry reading that's disputed" with scenarios {
       Drier than -150 mm (below the surface) for over 2h? NO, it was measured that dry only where records disagree
 
     """
-  with_tool(() => {
-    write_file("t.trace", trace_of(bodies))
-    expect run_command("t.trace --limit -150 --max-dry 2h") == CommandResult { stdout }
-  })
+  expect run("t.trace --limit -150 --max-dry 2h", trace) == CommandResult { stdout }
 }
 
 test "a dry reading counts even if the dispute's row doesn't name it" with scenarios {
@@ -296,11 +280,9 @@ test "a dry reading counts even if the dispute's row doesn't name it" with scena
     "D a 2026-06-01T01:00 60 7",
     "D a 2026-06-01T01:00 60 -200",
   ])
-  with_tool(() => {
-    printed = run_command("- --limit -150 --max-dry 2h", input: input).stdout
-    expect not printed.contains("-200")
-    expect printed.ends_with("NO, it was measured that dry only where records disagree\n")
-  })
+  printed = run("- --limit -150 --max-dry 2h", input: input).stdout
+  expect not printed.contains("-200")
+  expect printed.ends_with("NO, it was measured that dry only where records disagree\n")
 }
 
 test "a NO warns that a damaged record may lie outside the field's period" with scenarios {
@@ -312,18 +294,12 @@ test "a NO warns that a damaged record may lie outside the field's period" with 
     Left out: 1 damaged record, which may be about fields or times not shown here.
 
     """
-  with_tool(() => {
-    expect run_command("- --limit -150 --max-dry 1h", input: input).stdout.ends_with(ending)
-  })
+  expect run("- --limit -150 --max-dry 1h", input: input).stdout.ends_with(ending)
 }
 
 test "a limit with no minus sign is said to be above the surface" with scenarios {
-  with_tool(() => {
-    expect run_command(
-      "- --limit 150 --max-dry 1d12h",
-      input: sealed("D a 2026-06-01T00:00 60 1"),
-    ).stdout.contains("Drier than 150 mm (above the surface) for over 1d 12h?")
-  })
+  expect run("- --limit 150 --max-dry 1d12h", input: sealed("D a 2026-06-01T00:00 60 1")).stdout
+    .contains("Drier than 150 mm (above the surface) for over 1d 12h?")
 }
 
 test "a limit needs a depth, and a time in whole minutes" with scenarios {
@@ -334,21 +310,12 @@ test "a limit needs a depth, and a time in whole minutes" with scenarios {
     "--limit -1 --max-dry -1h",
     "--limit -1.5 --max-dry 1h",
   )
-  with_tool(() => {
-    outcome = run_command("- {options}")
-    expect (outcome.exit_code, outcome.stdout) == (2, "")
-  })
-}
-
-// Runs the command on these records, under a plan with these lines.
-fn run_plan(bodies: [Str], stages: [Str], damaged_line: Str = "") -> CommandResult {
-  write_file("t.trace", trace_of(bodies) + damaged_line)
-  write_file("crop.plan", stages.join("\n"))
-  run_command("t.trace --plan crop.plan")
+  outcome = run("- {options}")
+  expect (outcome.exit_code, outcome.stdout) == (2, "")
 }
 
 test "each stage is answered after its field's timelines, even with no records" with scenarios {
-  stages = [
+  plan = [
     "b late 2026-06-01T02:00 2026-06-01T03:00 0 1h\r",
     "b early 2026-06-01T00:00 2026-06-01T02:00 -150 1h\r",
     "a only 2026-06-01T00:00 2026-06-01T02:00 10 1h",
@@ -374,17 +341,16 @@ test "each stage is answered after its field's timelines, even with no records" 
       a: OPEN in only
 
     """
-  with_tool(() => {
-    expect run_plan(["D b 2026-06-01T01:00 60 -200 -5 -5"], stages) == CommandResult { stdout }
-  })
+  expect run("t.trace --plan crop.plan", trace_of(["D b 2026-06-01T01:00 60 -200 -5 -5"]), plan)
+    == CommandResult { stdout }
 }
 
 test "drying out at flowering is a YES, and the drain for harvest isn't judged" with scenarios {
-  bodies = [
+  trace = trace_of([
     "D east 2026-06-01T00:00 1440 30 -90 -160 40 50 30 20 -160 -200 -250",
     "D west 2026-06-01T00:00 1440 30 -90 -160 40 10 -40 20 -160 -200 -250",
-  ]
-  stages = [
+  ])
+  plan = [
     "east tillering 2026-06-01T00:00 2026-06-05T00:00 -150 2d",
     "east flowering 2026-06-05T00:00 2026-06-08T00:00 0 6h",
     "west tillering 2026-06-01T00:00 2026-06-05T00:00 -150 2d",
@@ -421,15 +387,15 @@ test "drying out at flowering is a YES, and the drain for harvest isn't judged" 
       east: NO
 
     """
-  with_tool(() => { expect run_plan(bodies, stages) == CommandResult { stdout } })
+  expect run("t.trace --plan crop.plan", trace, plan) == CommandResult { stdout }
 }
 
 test "a spell carries on only into a stage that touches" with scenarios {
-  bodies = [
+  trace = trace_of([
     "D a 2026-06-01T00:00 60 5 -200 -200 -200 -200 -200 5",
     "D b 2026-06-01T00:00 60 5 -200 -200 -200 -200 -200 5",
-  ]
-  stages = [
+  ])
+  plan = [
     "b late 2026-06-01T04:00 2026-06-01T07:00 -150 3h",
     "a late 2026-06-01T03:00 2026-06-01T07:00 -150 3h",
     "",
@@ -463,12 +429,13 @@ test "a spell carries on only into a stage that touches" with scenarios {
       b: NO
 
     """
-  with_tool(() => { expect run_plan(bodies, stages) == CommandResult { stdout } })
+  expect run("t.trace --plan crop.plan", trace, plan) == CommandResult { stdout }
 }
 
 test "a spell begins where the water was too dry for the stage that it was in" with scenarios {
-  bodies = ["D a 2026-06-01T00:00 120 5 -100 -100 5", "D b 2026-06-01T00:00 120 5 -200 -100 5"]
-  stages = [
+  trace =
+    trace_of(["D a 2026-06-01T00:00 120 5 -100 -100 5", "D b 2026-06-01T00:00 120 5 -200 -100 5"])
+  plan = [
     "a tillering 2026-06-01T00:00 2026-06-01T03:00 -150 2h",
     "a flowering 2026-06-01T03:00 2026-06-01T08:00 0 3h",
     "b tillering 2026-06-01T00:00 2026-06-01T03:00 -150 2h",
@@ -501,13 +468,13 @@ test "a spell begins where the water was too dry for the stage that it was in" w
       a: NO
 
     """
-  with_tool(() => { expect run_plan(bodies, stages) == CommandResult { stdout } })
+  expect run("t.trace --plan crop.plan", trace, plan) == CommandResult { stdout }
 }
 
 test "a gap counts toward the next stage's spell, and the records' end leaves no doubt"
     with scenarios {
-  bodies = ["D a 2026-06-01T00:00 60 5 ? -200 -200 5 5", "G a 2026-06-01T00:00 inlet c365"]
-  stages = [
+  trace = trace_of(["D a 2026-06-01T00:00 60 5 ? -200 -200 5 5", "G a 2026-06-01T00:00 inlet c365"])
+  plan = [
     "a early 2026-06-01T00:00 2026-06-01T02:00 -150 2h",
     "a middle 2026-06-01T02:00 2026-06-01T05:00 -150 2h",
     "a late 2026-06-01T05:00 2026-06-01T07:00 -150 2h",
@@ -534,12 +501,12 @@ test "a gap counts toward the next stage's spell, and the records' end leaves no
       a: OPEN in middle
 
     """
-  with_tool(() => { expect run_plan(bodies, stages) == CommandResult { stdout } })
+  expect run("t.trace --plan crop.plan", trace, plan) == CommandResult { stdout }
 }
 
 test "a dispute is a gap only in a stage whose limit lies between its depths" with scenarios {
-  bodies = ["D a 2026-06-01T00:00 60 5 -20 -20 -20 -20 5", "D a 2026-06-01T01:00 240 -200"]
-  stages = [
+  trace = trace_of(["D a 2026-06-01T00:00 60 5 -20 -20 -20 -20 5", "D a 2026-06-01T01:00 240 -200"])
+  plan = [
     "a tillering 2026-06-01T00:00 2026-06-01T03:00 -150 1h",
     "a flowering 2026-06-01T03:00 2026-06-01T06:00 0 1h",
   ]
@@ -560,13 +527,13 @@ test "a dispute is a gap only in a stage whose limit lies between its depths" wi
       a: YES in flowering; OPEN in tillering
 
     """
-  with_tool(() => { expect run_plan(bodies, stages) == CommandResult { stdout } })
+  expect run("t.trace --plan crop.plan", trace, plan) == CommandResult { stdout }
 }
 
 test "a field whose only record is damaged is still judged, and a NO has no warning"
     with scenarios {
-  bodies = ["D a 2026-06-01T00:00 60 -200 -200", "D c 2026-06-01T00:00 60 5 5"]
-  stages = [
+  trace = trace_of(["D a 2026-06-01T00:00 60 -200 -200", "D c 2026-06-01T00:00 60 5 5"])
+  plan = [
     "b early 2026-06-01T00:00 2026-06-01T02:00 -150 1h",
     "b late 2026-06-01T02:00 2026-06-01T04:00 -150 1h",
     "c early 2026-06-01T00:00 2026-06-01T02:00 -150 1h",
@@ -599,15 +566,15 @@ test "a field whose only record is damaged is still judged, and a NO has no warn
 
     """
   stderr = "t.trace:3: damaged record: its checksum doesn't match\n"
-  with_tool(() => {
-    expect run_plan(bodies, stages, damaged_line: "D b 2026-06-01T00:00 60 -200 200 *81e0ed13")
-      == CommandResult { exit_code: 1, stdout, stderr }
-  })
+  damaged_line = "D b 2026-06-01T00:00 60 -200 200 *81e0ed13"
+  expect run("t.trace --plan crop.plan", trace + damaged_line, plan)
+    == CommandResult { exit_code: 1, stdout, stderr }
 }
 
 test "the summary is in order of answer and then of name, with stages in order" with scenarios {
   bodies = ["z", "Z", "n", "y", "x"].map(field => "D {field} 2026-06-01T00:00 60 -9 ? -9")
-  stages = [
+  trace = trace_of(bodies.map(body => body[..]))
+  plan = [
     "y b 2026-06-01T02:00 2026-06-01T03:00 0 0m",
     "y a 2026-06-01T01:00 2026-06-01T02:00 0 0m",
     "y c 2026-06-01T00:00 2026-06-01T01:00 0 0m",
@@ -618,37 +585,35 @@ test "the summary is in order of answer and then of name, with stages in order" 
     "o lost 2026-06-01T01:00 2026-06-01T02:00 0 1h",
     "m short 2026-06-01T00:00 2026-06-01T01:00 0 1h",
   ]
-  with_tool(() => {
-    expect run_plan(bodies.map(body => body[..]), stages).stdout
-        .cut_text("\n\nToo dry under the plan?\n").1
-      == """
-          x: YES in twice, twice
-          y: YES in c, b; OPEN in a
-          o: OPEN in lost
-          m: NO
-          n: NO
-          Z: not in the plan
-          z: not in the plan
+  expect run("t.trace --plan crop.plan", trace, plan).stdout
+      .cut_text("\n\nToo dry under the plan?\n").1
+    == """
+        x: YES in twice, twice
+        y: YES in c, b; OPEN in a
+        o: OPEN in lost
+        m: NO
+        n: NO
+        Z: not in the plan
+        z: not in the plan
 
-        """
-  })
+      """
 }
 
 test "there are said to be no readable records only if there's no field to print" with scenarios {
-  with_tool(() => {
-    expect run_plan([], []) == CommandResult {
-      exit_code: 1,
-      stdout: "There are no readable records.\n",
-      stderr: "t.trace: no records\n",
-    }
+  expect run("t.trace --plan crop.plan", "", []) == CommandResult {
+    exit_code: 1,
+    stdout: "There are no readable records.\n",
+    stderr: "t.trace: no records\n",
+  }
 
-    expect run_plan(["damaged"], [""]).stdout == """
-      There are no readable records.
+  expect run("t.trace --plan crop.plan", trace_of(["damaged"]), [""]).stdout == """
+    There are no readable records.
 
-      Left out: 1 damaged record, which may be about fields or times not shown here.
+    Left out: 1 damaged record, which may be about fields or times not shown here.
 
-      """
-    expect run_plan([], ["a s 2026-06-01T00:00 2026-06-01T01:00 0 1h"]).stdout == """
+    """
+  expect run("t.trace --plan crop.plan", "", ["a s 2026-06-01T00:00 2026-06-01T01:00 0 1h"]).stdout
+    == """
       Field a, no records
         Stage s, 2026-06-01 00:00 to 2026-06-01 01:00
         Drier than 0 mm (at the surface) for over 1h? NO, it was never measured that dry
@@ -657,37 +622,36 @@ test "there are said to be no readable records only if there's no field to print
         a: NO
 
       """
-    expect run_plan(["G a 2026-06-01T00:00 inlet o60"], []).stdout
-      .ends_with("1h  open\n\nToo dry under the plan?\n  a: not in the plan\n")
-  })
+  expect run("t.trace --plan crop.plan", trace_of(["G a 2026-06-01T00:00 inlet o60"]), []).stdout
+    .ends_with("1h  open\n\nToo dry under the plan?\n  a: not in the plan\n")
 }
 
 test "only a plan's first bad line is reported, and there's no report" with scenarios {
-  stages = [
+  plan = [
     "a late 2026-06-10T00:00 2026-06-20T00:00 0 6h",
     "b early 2026-06-01T00:00 2026-06-15T00:00 -150 2d",
     "",
     "a early 2026-06-01T00:00 2026-06-10T00:01 -150 2d",
     "malformed",
   ]
-  with_tool(() => {
-    expect run_plan(["D a 2026-06-01T00:00 60 5 5", "damaged"], stages) == CommandResult {
+  expect run("t.trace --plan crop.plan", trace_of(["D a 2026-06-01T00:00 60 5 5", "damaged"]), plan)
+    == CommandResult {
       exit_code: 2,
       stderr: "crop.plan:4: bad stage: it overlaps a stage of the same field on an earlier line\n",
     }
 
-    expect run_plan([], ["a s 2026-06-01T00:00 2026-06-01T00:00 0 6h"]) == CommandResult {
+  expect run("t.trace --plan crop.plan", "", ["a s 2026-06-01T00:00 2026-06-01T00:00 0 6h"])
+    == CommandResult {
       exit_code: 2,
       stderr: "crop.plan:1: bad stage: its END isn't after its START\n",
     }
-  })
 }
 
 const tillering = "tillering 2026-06-01T00:00 2026-06-03T00:00 -150 2d"
 const flowering = "flowering 2026-06-03T00:00 2026-06-06T00:00 0 6h"
 
 test "joined plans keep their YES, though each has a byte-order mark" with scenarios {
-  stages = ["\u{feff}north {tillering}\r", "\u{feff}north {flowering}\r\n"]
+  plan = ["\u{feff}north {tillering}\r", "\u{feff}north {flowering}\r\n"]
   stdout = """
     Field north, 2026-06-01 00:00 to 2026-06-06 00:00
       Water
@@ -704,42 +668,36 @@ test "joined plans keep their YES, though each has a byte-order mark" with scena
       north: YES in flowering
 
     """
-  with_tool(() => {
-    expect run_plan([north_record], stages) == CommandResult { stdout }
-  })
+  expect run("t.trace --plan crop.plan", trace_of([north_record]), plan) == CommandResult { stdout }
 }
 
 test "a no-break space after a plan's FIELD is refused" with scenarios {
   stderr = "crop.plan:2: bad stage: its FIELD has an invisible character at its start or end\n"
-  with_tool(() => {
-    expect run_plan([north_record], ["north {tillering}", "north\u{a0} {flowering}"])
-      == CommandResult { exit_code: 2, stderr }
-  })
+  expect run("t.trace --plan crop.plan", trace_of([north_record]), [
+    "north {tillering}",
+    "north\u{a0} {flowering}",
+  ]) == CommandResult { exit_code: 2, stderr }
 }
 
 test "a stage that ends a minute before the next is refused, whatever --since says" with scenarios {
   since = each("", "--since 2026-06-04T00:00", "--since 2027-01-01T00:00")
   stderr = "crop.plan: field a has one minute in no stage, from 2026-06-02 23:59. "
     + "A stage should end when the next starts.\n"
-  with_tool(() => {
-    write_file("t.trace", trace_of(["D a 2026-06-01T00:00 1440 -200 -200 -200 -200", "damaged"]))
-    write_file(
-      "crop.plan",
-      """
-        a early 2026-06-01T00:00 2026-06-02T23:59 -150 2d
-        a late 2026-06-03T00:00 2026-06-05T00:00 -150 2d
-        """,
-    )
-    expect run_command("t.trace --plan crop.plan {since}") == CommandResult { exit_code: 2, stderr }
-  })
+  trace = trace_of(["D a 2026-06-01T00:00 1440 -200 -200 -200 -200", "damaged"])
+  plan = [
+    "a early 2026-06-01T00:00 2026-06-02T23:59 -150 2d",
+    "a late 2026-06-03T00:00 2026-06-05T00:00 -150 2d",
+  ]
+  expect run("t.trace --plan crop.plan {since}", trace, plan)
+    == CommandResult { exit_code: 2, stderr }
 }
 
 test "a later line can fill that minute, and two minutes still end a spell" with scenarios {
-  bodies = [
+  trace = trace_of([
     "D a 2026-06-01T00:00 1440 -200 -200 -200 -200",
     "D b 2026-06-01T00:00 1440 -200 -200 -200 -200",
-  ]
-  stages = [
+  ])
+  plan = [
     "a early 2026-06-01T00:00 2026-06-02T23:59 -150 2d",
     "a late 2026-06-03T00:00 2026-06-05T00:00 -150 2d",
     "a between 2026-06-02T23:59 2026-06-03T00:00 -150 2d",
@@ -771,23 +729,19 @@ test "a later line can fill that minute, and two minutes still end a spell" with
       b: NO
 
     """
-  with_tool(() => { expect run_plan(bodies, stages) == CommandResult { stdout } })
+  expect run("t.trace --plan crop.plan", trace, plan) == CommandResult { stdout }
 }
 
 test "a plan that can't be read stops the report" with scenarios {
-  with_tool(() => {
-    expect run_command("- --plan x", input: trace_of(["D a 2026-06-01T00:00 60 1"]))
-      == CommandResult { exit_code: 2, stderr: "paddy: \"x\": no such file or folder\n" }
-  })
+  expect run("- --plan x", input: trace_of(["D a 2026-06-01T00:00 60 1"]))
+    == CommandResult { exit_code: 2, stderr: "paddy: \"x\": no such file or folder\n" }
 }
 
 test "a plan can't be given with a limit, or with half of one" with scenarios {
   options = each("--limit -150 --max-dry 2d", "--limit -150", "--max-dry 2d")
   stderr = "paddy: --plan can't be given with --limit or --max-dry (see --help)\n"
-  with_tool(() => {
-    write_file("crop.plan", "a early 2026-06-01T00:00 2026-06-10T00:00 -150 2d\n")
-    expect run_command("- --plan crop.plan {options}") == CommandResult { exit_code: 2, stderr }
-  })
+  plan = ["a early 2026-06-01T00:00 2026-06-10T00:00 -150 2d\n"]
+  expect run("- --plan crop.plan {options}", plan: plan) == CommandResult { exit_code: 2, stderr }
 }
 
 test "an option that's given twice is refused by name, even with the same value" with scenarios {
@@ -799,31 +753,19 @@ test "an option that's given twice is refused by name, even with the same value"
     ("--since", "--since 2026-06-02T00:00 --since 2026-06-02T00:00"),
   )
   stderr = "paddy: {name} was given twice (see --help)\n"
-  with_tool(() => {
-    write_file("t.trace", trace_of([north_record]))
-    write_file("a.plan", "north {tillering}\n")
-    write_file("b.plan", "north {flowering}\n")
-    expect run_command("t.trace {options}") == CommandResult { exit_code: 2, stderr }
-  })
-}
-
-// Runs the command on these records, from that time on.
-fn run_since(
-  since: Str,
-  bodies: [Str],
-  options: Str = "",
-  damaged_line: Str = "",
-) -> CommandResult {
-  write_file("t.trace", "{damaged_line}{trace_of(bodies)}")
-  run_command("t.trace --since {since} {options}")
+  (a, b) = ("north {tillering}\n", "north {flowering}\n")
+  expect run("t.trace {options}", trace_of([north_record]), files: [
+    file("a.plan", a),
+    file("b.plan", b),
+  ]) == CommandResult { exit_code: 2, stderr }
 }
 
 test "each timeline begins at --since, with the depths of what's left" with scenarios {
-  bodies = [
+  trace = trace_of([
     "D a 2026-06-01T00:00 120 ? 50 40 30 -10 ?",
     "G a 2026-06-01T00:00 inlet o180 c540",
     "G a 2026-06-01T00:00 outlet c120",
-  ]
+  ])
   stdout = """
     Field a, 2026-06-01 05:00 to 2026-06-01 12:00
       Water
@@ -836,17 +778,15 @@ test "each timeline begins at --since, with the depths of what's left" with scen
         2026-06-01 05:00 to 2026-06-01 12:00          7h  unknown
 
     """
-  with_tool(() => {
-    expect run_since("2026-06-01T05:00", bodies) == CommandResult { stdout }
-  })
+  expect run("t.trace --since 2026-06-01T05:00", trace) == CommandResult { stdout }
 }
 
 test "an old spell or an old gap no longer counts against a field" with scenarios {
-  bodies = [
+  trace = trace_of([
     "D east 2026-06-01T00:00 1440 30 -160 -200 -220 40 20 -160 30 20 10",
     "D north 2026-06-01T00:00 1440 30 ? ? ? 40 20 10 30 20 10",
     "D west 2026-06-01T00:00 1440 30 -160 -200 -220 40 20 -160 -180 -200 10",
-  ]
+  ])
   stdout = """
     Field east, 2026-06-05 00:00 to 2026-06-11 00:00
       Water
@@ -869,15 +809,13 @@ test "an old spell or an old gap no longer counts against a field" with scenario
         2026-06-07 00:00 to 2026-06-10 00:00          3d  too dry      all measured
 
     """
-  with_tool(() => {
-    expect run_since("2026-06-05T00:00", bodies, "--limit -150 --max-dry 2d")
-      == CommandResult { stdout }
-  })
+  expect run("t.trace --since 2026-06-05T00:00 --limit -150 --max-dry 2d", trace)
+    == CommandResult { stdout }
 }
 
 test "a field whose records have ended has just a heading, and a later one is whole"
     with scenarios {
-  bodies = ["D a 2026-06-01T00:00 60 -200 -200 5", "D b 2026-06-01T05:00 60 5 -200 ? 5"]
+  trace = trace_of(["D a 2026-06-01T00:00 60 -200 -200 5", "D b 2026-06-01T05:00 60 5 -200 ? 5"])
   stdout = """
     Field a, no records since 2026-06-01 03:00
 
@@ -891,18 +829,16 @@ test "a field whose records have ended has just a heading, and a later one is wh
         2026-06-01 06:00 to 2026-06-01 08:00          2h  can't tell   1h measured dry, 1h in gaps
 
     """
-  with_tool(() => {
-    expect run_since("2026-06-01T03:00", bodies, "--limit -150 --max-dry 1h")
-      == CommandResult { stdout }
-  })
+  expect run("t.trace --since 2026-06-01T03:00 --limit -150 --max-dry 1h", trace)
+    == CommandResult { stdout }
 }
 
 test "an old stage is left out, and one that's under way begins at --since" with scenarios {
-  bodies = [
+  trace = trace_of([
     "D east 2026-06-01T00:00 1440 -160 -200 -220 40 -10 30 20 30 20 10",
     "D west 2026-06-01T00:00 1440 -160 -200 -220 40 30 30 20 10 -40 10",
-  ]
-  stages = [
+  ])
+  plan = [
     "east tillering 2026-06-01T00:00 2026-06-05T00:00 -150 2d",
     "east flowering 2026-06-05T00:00 2026-06-11T00:00 0 6h",
     "west tillering 2026-06-01T00:00 2026-06-05T00:00 -150 2d",
@@ -929,20 +865,18 @@ test "an old stage is left out, and one that's under way begins at --since" with
       east: NO
 
     """
-  with_tool(() => {
-    write_file("crop.plan", stages.join("\n"))
-    expect run_since("2026-06-07T00:00", bodies, "--plan crop.plan") == CommandResult { stdout }
-  })
+  expect run("t.trace --since 2026-06-07T00:00 --plan crop.plan", trace, plan)
+    == CommandResult { stdout }
 }
 
 test "a field with no stages left comes between the NOs and the unplanned" with scenarios {
-  bodies = [
+  trace = trace_of([
     "D a 2026-06-01T00:00 60 5 5",
     "D b 2026-06-01T00:00 60 -200 -200 5 5",
     "D c 2026-06-01T00:00 60 5 5 6 7",
     "D d 2026-06-01T00:00 60 5 5",
-  ]
-  stages = [
+  ])
+  plan = [
     "b early 2026-06-01T00:00 2026-06-01T02:00 -150 1h",
     "c early 2026-06-01T00:00 2026-06-01T04:00 -150 1h",
     "d early 2026-06-01T00:00 2026-06-01T02:00 -150 1h",
@@ -977,14 +911,12 @@ test "a field with no stages left comes between the NOs and the unplanned" with 
       a: not in the plan
 
     """
-  with_tool(() => {
-    write_file("crop.plan", stages.join("\n"))
-    expect run_since("2026-06-01T02:00", bodies, "--plan crop.plan") == CommandResult { stdout }
-  })
+  expect run("t.trace --since 2026-06-01T02:00 --plan crop.plan", trace, plan)
+    == CommandResult { stdout }
 }
 
 test "old damage is still reported, and a NO's warning gives the period shown" with scenarios {
-  bodies = ["D a 2026-06-01T02:00 60 5 6 -200 7"]
+  trace = trace_of(["D a 2026-06-01T02:00 60 5 6 -200 7"])
   damaged_line = "D a 2026-06-01T00:00 60 5 200 *89540e35\n"
   stderr = "t.trace:1: damaged record: its checksum doesn't match\n"
   stdout = """
@@ -999,14 +931,12 @@ test "old damage is still reported, and a NO's warning gives the period shown" w
     Left out: 1 damaged record, which may be about fields or times not shown here.
 
     """
-  with_tool(() => {
-    expect run_since("2026-06-01T03:00", bodies, "--limit -150 --max-dry 2h", damaged_line)
-      == CommandResult { exit_code: 1, stdout, stderr }
-  })
+  expect run("t.trace --since 2026-06-01T03:00 --limit -150 --max-dry 2h", damaged_line + trace)
+    == CommandResult { exit_code: 1, stdout, stderr }
 }
 
 test "a time before the records leaves the doubt about their beginning" with scenarios {
-  bodies = ["D a 2026-06-01T00:00 60 -200 5 5"]
+  trace = trace_of(["D a 2026-06-01T00:00 60 -200 5 5"])
   stdout = """
     Field a, 2026-06-01 00:00 to 2026-06-01 03:00
       Water
@@ -1016,10 +946,8 @@ test "a time before the records leaves the doubt about their beginning" with sce
         2026-06-01 00:00 to 2026-06-01 01:00          1h  can't tell   1h measured dry, no records before it
 
     """
-  with_tool(() => {
-    expect run_since("2026-05-31T00:00", bodies, "--limit -150 --max-dry 2h")
-      == CommandResult { stdout }
-  })
+  expect run("t.trace --since 2026-05-31T00:00 --limit -150 --max-dry 2h", trace)
+    == CommandResult { stdout }
 }
 
 test "a spell that spans --since is told whole, with or without a plan" with scenarios {
@@ -1029,22 +957,17 @@ test "a spell that spans --since is told whole, with or without a plan" with sce
         2026-06-02 00:00 to 2026-06-05 00:00          3d  too dry      all measured
 
     """
-  with_tool(() => {
-    write_file("crop.plan", "a tillering 2026-06-01T00:00 2026-06-06T00:00 -150 2d")
-    expect run_since(
-      "2026-06-03T12:00",
-      ["D a 2026-06-01T00:00 1440 5 -200 -200 -200 5"],
-      options,
-    ).stdout.contains(answer)
-  })
+  trace = trace_of(["D a 2026-06-01T00:00 1440 5 -200 -200 -200 5"])
+  plan = ["a tillering 2026-06-01T00:00 2026-06-06T00:00 -150 2d"]
+  expect run("t.trace --since 2026-06-03T12:00 {options}", trace, plan).stdout.contains(answer)
 }
 
 test "a disputed dry reading counts only in its own stage, as that's shown" with scenarios {
-  bodies = [
+  trace = trace_of([
     "D a 2026-06-01T00:00 60 5 5 5 5 5 5 5 5",
     "D a 2026-06-01T01:00 60 -200 ? -150 ? ? -20",
-  ]
-  stages = [
+  ])
+  plan = [
     "a tillering 2026-06-01T00:00 2026-06-01T05:00 -150 2h",
     "a flowering 2026-06-01T05:00 2026-06-01T08:00 0 2h",
   ]
@@ -1065,19 +988,15 @@ test "a disputed dry reading counts only in its own stage, as that's shown" with
       a: NO
 
     """
-  with_tool(() => {
-    write_file("crop.plan", stages.join("\n"))
-    expect run_since("2026-06-01T02:00", bodies, "--plan crop.plan") == CommandResult { stdout }
-  })
+  expect run("t.trace --since 2026-06-01T02:00 --plan crop.plan", trace, plan)
+    == CommandResult { stdout }
 }
 
 test "--since has to be written as a record's START is" with scenarios {
   since = each("2026-06-31T00:00", "2026-06-01", "2026-06-01T00:00:00", "2026-06-01T00:00Z", "")
-  with_tool(() => {
-    outcome = run_since(since, ["D a 2026-06-01T00:00 60 5 5"])
-    expect (outcome.exit_code, outcome.stdout) == (2, "")
-    expect outcome.stderr.contains("--since")
-  })
+  outcome = run("t.trace --since {since}", trace_of(["D a 2026-06-01T00:00 60 5 5"]))
+  expect (outcome.exit_code, outcome.stdout) == (2, "")
+  expect outcome.stderr.contains("--since")
 }
 
 const three_fields: [u8] = embed "../samples/three-fields.trace"
@@ -1085,54 +1004,51 @@ const damaged: [u8] = embed "../samples/damaged.trace"
 const three_fields_plan: [u8] = embed "../samples/three-fields.plan"
 
 test "the sample traces show each answer, and three kinds of damage" with scenarios {
-  with_tool(() => {
-    write_file("good", three_fields)
-    write_file("bad", damaged)
-    outcome = run_command("good bad --limit -150 --max-dry 2d")
-    expect outcome.stdout.lines().filter_map(line => line.cut_text("? ").1)
-      == ["NO, the longest measured spell was 12h", "YES", "OPEN", "OPEN"]
-    expect outcome.stderr.lines().map(line => line.cut(' ').0) == ["bad:3:", "bad:5:", "bad:7:"]
-  })
+  outcome = run("good bad --limit -150 --max-dry 2d", files: [
+    file("good", three_fields),
+    file("bad", damaged),
+  ])
+  expect outcome.stdout.lines().filter_map(line => line.cut_text("? ").1)
+    == ["NO, the longest measured spell was 12h", "YES", "OPEN", "OPEN"]
+  expect outcome.stderr.lines().map(line => line.cut(' ').0) == ["bad:3:", "bad:5:", "bad:7:"]
 }
 
 test "the sample plan shows each answer" with scenarios {
-  with_tool(() => {
-    write_file("trace", three_fields)
-    write_file("plan", three_fields_plan)
-    expect run_command("trace --plan plan").stdout
-      .ends_with("  north: YES in flowering\n  west: OPEN in tillering\n  east: NO\n")
-  })
+  expect run("t.trace --plan plan", three_fields, files: [file("plan", three_fields_plan)]).stdout
+    .ends_with("  north: YES in flowering\n  west: OPEN in tillering\n  east: NO\n")
+}
+
+fn files_of(records: [model.Logged]) -> List<File> {
+  List.filled_by(
+    model.trace_names.size,
+    at => file(model.trace_names[at], model.trace_text(records, at)),
+  )
 }
 
 test "the command prints the model's report, and where each damaged record is" (
   records: model.Records,
   question: model.Question,
 ) with scenarios {
-  with_tool(() => {
-    for trace, name in model.trace_names { write_file(name, model.trace_text(records, trace)) }
-    outcome = run_command("one two --limit {question.depth} --max-dry {question.minutes()}m")
-    expect model.with_disputes_checked(outcome.stdout, records)
-      == model.expected_report(records, question)
+  files = files_of(records)
+  outcome = run("one two --limit {question.depth} --max-dry {question.minutes()}m", files: files)
+  expect model.with_disputes_checked(outcome.stdout, records)
+    == model.expected_report(records, question)
 
-    complaints = model.complaints(records)
-    expect outcome.stderr.lines().map(line => copy line.cut_text(": damaged record: ").0)
-      == complaints
-    expect outcome.exit_code == if complaints.is_empty() { 0 } else { 1 }
-  })
+  complaints = model.complaints(records)
+  expect outcome.stderr.lines().map(line => copy line.cut_text(": damaged record: ").0)
+    == complaints
+  expect outcome.exit_code == if complaints.is_empty() { 0 } else { 1 }
 }
 
 test "the command prints the model's report under a plan" (
   records: model.Records,
   crops: model.Crops,
 ) with scenarios {
-  with_tool(() => {
-    for trace, name in model.trace_names { write_file(name, model.trace_text(records, trace)) }
-    write_file("plan", model.plan_text(crops))
-    outcome = run_command("one two --plan plan")
-    expect model.with_disputes_checked(outcome.stdout, records)
-      == model.expected_plan_report(records, crops)
-    expect outcome.exit_code == if model.complaints(records).is_empty() { 0 } else { 1 }
-  })
+  files = files_of(records)
+  outcome = run("one two --plan crop.plan", plan: [model.plan_text(crops)], files: files)
+  expect model.with_disputes_checked(outcome.stdout, records)
+    == model.expected_plan_report(records, crops)
+  expect outcome.exit_code == if model.complaints(records).is_empty() { 0 } else { 1 }
 }
 
 type MarkCount = Int where 0 <= it <= 3
@@ -1151,15 +1067,10 @@ test "byte-order marks at the start of a plan's lines change nothing" (
     marked.push("\u{feff}".repeat(counts[at % counts.size]) + line)
   }
 
-  with_tool(() => {
-    for trace, name in model.trace_names { write_file(name, model.trace_text(records, trace)) }
-    write_file("plan", plain)
-    expected = run_command("one two --plan plan")
-    expect (expected.exit_code == 2) == has_bad_line
-
-    write_file("plan", marked.join("\n"))
-    expect run_command("one two --plan plan") == expected
-  })
+  files = files_of(records)
+  expected = run("one two --plan crop.plan", plan: [plain], files: files)
+  expect (expected.exit_code == 2) == has_bad_line
+  expect run("one two --plan crop.plan", plan: [marked.join("\n")], files: files) == expected
 }
 
 type Pause = Int where 0 <= it <= 3
@@ -1184,16 +1095,15 @@ test "a plan is refused just when it has a stray minute, and the first by name a
   }
 
   listed = lines.sorted().map(line => line.1).join("\n")
-  with_tool(() => {
-    expect run_plan([north_record], [listed, "malformed"]).stderr.contains(": bad stage: ")
+  expect run("t.trace --plan crop.plan", trace_of([north_record]), [listed, "malformed"]).stderr
+    .contains(": bad stage: ")
 
-    outcome = run_plan([north_record], [listed])
-    if strays.min() is some((field, minute)) {
-      stderr = "crop.plan: field {field} has one minute in no stage, "
-        + "from 2026-06-01 00:{minute.zero_pad(2)}. A stage should end when the next starts.\n"
-      expect outcome == CommandResult { exit_code: 2, stderr }
-    } else {
-      expect (outcome.exit_code, outcome.stderr) == (0, "")
-    }
-  })
+  outcome = run("t.trace --plan crop.plan", trace_of([north_record]), [listed])
+  if strays.min() is some((field, minute)) {
+    stderr = "crop.plan: field {field} has one minute in no stage, "
+      + "from 2026-06-01 00:{minute.zero_pad(2)}. A stage should end when the next starts.\n"
+    expect outcome == CommandResult { exit_code: 2, stderr }
+  } else {
+    expect (outcome.exit_code, outcome.stderr) == (0, "")
+  }
 }
