@@ -77,7 +77,7 @@ fn read_traces(traces: [cli.FileOrDash], names: [Text]) -> (Farm, Bool) {
   (farm, has_empty_trace)
 }
 
-fn main() -> u8 {
+pub fn main() -> u8 {
   options = cli.read<Options>("paddy", reject_repeats: true) catch e { return cli.report(e) }
   crop_plan = options.plan.map(file => read_plan(file)) catch e {
     match e {
