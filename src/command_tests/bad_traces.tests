@@ -57,6 +57,27 @@ test "each kind of damage is explained" with scenarios {
   expect run("-", input: input) == CommandResult { exit_code: 1, stdout, stderr }
 }
 
+test "a whole record isn't rescued from the line of one that was cut off" with scenarios {
+  trace = """
+
+    D a 2026-06-01T00:00 60 5 -2D a 2026-06-01T02:00 60 5 *448c9d0b
+    D a 2026-06-01T03:00 60 5 ERR *08178dc9
+
+    """
+  stdout = """
+    There are no readable records.
+
+    Left out: 2 damaged records, which may be about fields or times not shown here.
+
+    """
+  stderr = """
+    t.trace:2: damaged record: its checksum doesn't match
+    t.trace:3: damaged record: reading 2 is neither a whole number nor ?
+
+    """
+  expect run("t.trace", trace) == CommandResult { exit_code: 1, stdout, stderr }
+}
+
 test "an empty trace says so, and one that can't be read stops the report" with scenarios {
   expect run("-") == CommandResult {
     exit_code: 1,
@@ -88,4 +109,10 @@ test "each trace with only blank lines is reported, wherever it comes" with scen
   stdout = run("t.trace", trace).stdout
   expect run(traces, trace, files: [file("blank", blank)], input: blank)
     == CommandResult { exit_code: 1, stdout, stderr: "blank: no records\n-: no records\n" }
+}
+
+test "a missing trace stops the report, though the file before it was read" with scenarios {
+  trace = trace_of(["D a 2026-06-01T00:00 60 5"])
+  stderr = "paddy: \"lost.trace\": no such file or folder\n"
+  expect run("t.trace lost.trace", trace) == CommandResult { exit_code: 2, stderr }
 }

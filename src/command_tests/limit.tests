@@ -2,7 +2,7 @@
 import server/scenarios { CommandResult }
 import ../helpers { sealed }
 import ../model
-import ./command { files_of, run, trace_of }
+import ./command { file, files_of, run, trace_of }
 
 // Returns what follows the question, for hourly readings and any from a second logger.
 fn answer_for(readings: Str, second: Str = "?") -> Text {
@@ -44,6 +44,22 @@ test "a gap at either end of the records leaves the answer open" with scenarios 
     """
 }
 
+test "a gate record that outlasts the depths leaves the answer open" with scenarios {
+  trace = trace_of(["D a 2026-06-01T00:00 60 5 6", "G a 2026-06-01T00:00 inlet c125"])
+  stdout = """
+    Field a, 2026-06-01 00:00 to 2026-06-01 02:05
+      Water
+        2026-06-01 00:00 to 2026-06-01 02:00          2h  flooded      between 5 and 6 mm
+        2026-06-01 02:00 to 2026-06-01 02:05          5m  unknown
+      Gate inlet
+        2026-06-01 00:00 to 2026-06-01 02:05       2h 5m  closed
+      Drier than -150 mm (below the surface) for over 2d? OPEN
+        2026-06-01 02:00 to 2026-06-01 02:05          5m  can't tell   0m measured dry, 5m in gaps, no records after it
+
+    """
+  expect run("t.trace --limit -150 --max-dry 2d", trace) == CommandResult { stdout }
+}
+
 test "readings that differ still count if they're on the same side of the limit" with scenarios {
   expect answer_for("0 -200 -200 -200 0", second: "0 -201 -201 -201 0") == """
     YES
@@ -57,6 +73,31 @@ test "readings that differ still count if they're on the same side of the limit"
         2026-06-01 01:00 to 2026-06-01 04:00          3h  can't tell   2h measured dry, 1h in gaps
 
     """
+}
+
+test "two loggers' dispute is shown, though both make it a YES" with scenarios {
+  one = trace_of([
+    "D a 2026-06-01T00:00 60 5 -200 -200 -200 5",
+    "G a 2026-06-01T00:00 inlet c240 o60",
+  ])
+  two = trace_of(["G a 2026-06-01T03:00 inlet o120", "D a 2026-06-01T00:00 60 ? -201 -201 -201 ?"])
+  files = [file("one.trace", one), file("two.trace", two)]
+  stdout = """
+    Field a, 2026-06-01 00:00 to 2026-06-01 05:00
+      Water
+        2026-06-01 00:00 to 2026-06-01 01:00          1h  flooded      5 mm
+        2026-06-01 01:00 to 2026-06-01 04:00          3h  disputed     one.trace:1 says -200 mm, but two.trace:2 says -201 mm
+        2026-06-01 04:00 to 2026-06-01 05:00          1h  flooded      5 mm
+      Gate inlet
+        2026-06-01 00:00 to 2026-06-01 03:00          3h  closed
+        2026-06-01 03:00 to 2026-06-01 04:00          1h  disputed     one.trace:2 says closed, but two.trace:1 says open
+        2026-06-01 04:00 to 2026-06-01 05:00          1h  open
+      Drier than -150 mm (below the surface) for over 2h? YES
+        2026-06-01 01:00 to 2026-06-01 04:00          3h  too dry      all measured
+
+    """
+  expect run("one.trace two.trace --limit -150 --max-dry 2h", files: files)
+    == CommandResult { stdout }
 }
 
 test "a NO doesn't deny a dry reading that's disputed" with scenarios {
@@ -99,6 +140,18 @@ test "a NO warns that a damaged record may lie outside the field's period" with 
 test "a limit with no minus sign is said to be above the surface" with scenarios {
   expect run("- --limit 150 --max-dry 1d12h", input: sealed("D a 2026-06-01T00:00 60 1")).stdout
     .contains("Drier than 150 mm (above the surface) for over 1d 12h?")
+}
+
+test "shallow water is too dry for a limit above the surface" with scenarios {
+  trace = trace_of(["D a 2026-06-01T00:00 60 30 20 19 19 20 30"])
+  stdout = """
+    Field a, 2026-06-01 00:00 to 2026-06-01 06:00
+      Water
+        2026-06-01 00:00 to 2026-06-01 06:00          6h  flooded      between 19 and 30 mm
+      Drier than 20 mm (above the surface) for over 2h? NO, the longest measured spell was 2h
+
+    """
+  expect run("t.trace --limit 20 --max-dry 2h", trace) == CommandResult { stdout }
 }
 
 test "the command prints the model's report, and where each damaged record is" (

@@ -110,6 +110,38 @@ test "a time before the records leaves the doubt about their beginning" with sce
     == CommandResult { stdout }
 }
 
+test "a spell under way at --since counts whole in a NO, a YES and an OPEN" with scenarios {
+  trace = trace_of([
+    "D east 2026-06-01T00:00 1440 5 5 -200 -200 5",
+    "D north 2026-06-01T00:00 1440 5 -200 -200 -200 5",
+    "D west 2026-06-01T00:00 1440 5 ? ? -200 5",
+  ])
+  stdout = """
+    Field east, 2026-06-04 12:00 to 2026-06-06 00:00
+      Water
+        2026-06-04 12:00 to 2026-06-05 00:00         12h  underground  -200 mm
+        2026-06-05 00:00 to 2026-06-06 00:00          1d  flooded      5 mm
+      Drier than -150 mm (below the surface) for over 2d? NO, the longest measured spell was 2d
+
+    Field north, 2026-06-04 12:00 to 2026-06-06 00:00
+      Water
+        2026-06-04 12:00 to 2026-06-05 00:00         12h  underground  -200 mm
+        2026-06-05 00:00 to 2026-06-06 00:00          1d  flooded      5 mm
+      Drier than -150 mm (below the surface) for over 2d? YES
+        2026-06-02 00:00 to 2026-06-05 00:00          3d  too dry      all measured
+
+    Field west, 2026-06-04 12:00 to 2026-06-06 00:00
+      Water
+        2026-06-04 12:00 to 2026-06-05 00:00         12h  underground  -200 mm
+        2026-06-05 00:00 to 2026-06-06 00:00          1d  flooded      5 mm
+      Drier than -150 mm (below the surface) for over 2d? OPEN
+        2026-06-02 00:00 to 2026-06-05 00:00          3d  can't tell   1d measured dry, 2d in gaps
+
+    """
+  expect run("t.trace --since 2026-06-04T12:00 --limit -150 --max-dry 2d", trace)
+    == CommandResult { stdout }
+}
+
 test "a spell that spans --since is told whole, with or without a plan" with scenarios {
   options = each("--limit -150 --max-dry 2d", "--plan crop.plan")
   answer = """
@@ -155,6 +187,29 @@ test "an old stage is left out, and one that's under way begins at --since" with
 
     """
   expect run("t.trace --since 2026-06-07T00:00 --plan crop.plan", trace, plan)
+    == CommandResult { stdout }
+}
+
+test "a spell counts from its beginning in a stage that's left out" with scenarios {
+  trace = trace_of(["D a 2026-06-01T00:00 1440 30 -100 -200 -40 10"])
+  plan = [
+    "a tillering 2026-06-01T00:00 2026-06-04T00:00 -150 2d",
+    "a flowering 2026-06-04T00:00 2026-06-06T00:00 0 6h",
+  ]
+  stdout = """
+    Field a, 2026-06-04 22:00 to 2026-06-06 00:00
+      Water
+        2026-06-04 22:00 to 2026-06-05 00:00          2h  underground  -40 mm
+        2026-06-05 00:00 to 2026-06-06 00:00          1d  flooded      10 mm
+      Stage flowering, 2026-06-04 22:00 to 2026-06-06 00:00
+      Drier than 0 mm (at the surface) for over 6h? YES
+        2026-06-03 00:00 to 2026-06-05 00:00          2d  too dry      all measured
+
+    Too dry under the plan?
+      a: YES in flowering
+
+    """
+  expect run("t.trace --plan crop.plan --since 2026-06-04T22:00", trace, plan)
     == CommandResult { stdout }
 }
 

@@ -33,6 +33,30 @@ test "each field has a timeline for its water and for each gate" with scenarios 
   expect run("-", input: input) == CommandResult { stdout }
 }
 
+test "0 is flooded, -1 and -9999 are underground, and only ? is unknown" with scenarios {
+  input = trace_of([
+    "G a 2026-06-01T01:00 inlet c30 c60 o45 ?15 c60",
+    "D a 2026-06-01T00:00 60 12 0 -1 ? -9999",
+  ])
+  stdout = """
+    Field a, 2026-06-01 00:00 to 2026-06-01 05:00
+      Water
+        2026-06-01 00:00 to 2026-06-01 02:00          2h  flooded      between 0 and 12 mm
+        2026-06-01 02:00 to 2026-06-01 03:00          1h  underground  -1 mm
+        2026-06-01 03:00 to 2026-06-01 04:00          1h  unknown
+        2026-06-01 04:00 to 2026-06-01 05:00          1h  underground  -9999 mm
+      Gate inlet
+        2026-06-01 00:00 to 2026-06-01 01:00          1h  unknown
+        2026-06-01 01:00 to 2026-06-01 02:30      1h 30m  closed
+        2026-06-01 02:30 to 2026-06-01 03:15         45m  open
+        2026-06-01 03:15 to 2026-06-01 03:30         15m  unknown
+        2026-06-01 03:30 to 2026-06-01 04:30          1h  closed
+        2026-06-01 04:30 to 2026-06-01 05:00         30m  unknown
+
+    """
+  expect run("-", input: input) == CommandResult { stdout }
+}
+
 test "traces that overlap are merged, and a disagreement names both records" with scenarios {
   stdout = """
     Field a, 2026-06-01 00:00 to 2026-06-01 03:00
