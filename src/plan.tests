@@ -1,6 +1,6 @@
 import ./helpers { hours }
 
-fn plan_of(lines: [Str]) -> Plan {
+pub fn plan_of(lines: [Str]) -> Plan {
   var plan = Plan.new()
   for line in lines { plan.add_line(line) }
   plan

@@ -1,7 +1,7 @@
 // Traces that are damaged or empty, or can't be read.
 import server/scenarios { CommandResult }
-import ../helpers { sealed }
-import ./command { file, north_record, run, trace_of }
+import ../helpers { sealed, trace_of }
+import ./command { file, north_record, run }
 
 test "a damaged record is reported by file and line, and leaves a gap" with scenarios {
   lost_sign = sealed("D a 2026-06-01T01:00 60 -20").replace("-20", "20")

@@ -1,7 +1,6 @@
 // The tests in this folder run the real main on a simulated machine, always by `run`. Each of the
 // other files has the tests of one subject.
 import server/scenarios { CommandResult }
-import ../helpers { sealed }
 import ../main as tool
 import ../model
 
@@ -9,8 +8,6 @@ import ../model
 pub const north_record = "D north 2026-06-01T00:00 1440 30 20 -40 -60 10"
 pub const tillering = "tillering 2026-06-01T00:00 2026-06-03T00:00 -150 2d"
 pub const flowering = "flowering 2026-06-03T00:00 2026-06-06T00:00 0 6h"
-
-pub fn trace_of(bodies: [Str]) -> Text { bodies.map(body => "{sealed(body)}\n").join("") }
 
 pub data File { name: Text, contents: List<u8> }
 

@@ -1,8 +1,8 @@
 // The answer for --limit and --max-dry.
 import server/scenarios { CommandResult }
-import ../helpers { sealed }
+import ../helpers { sealed, trace_of }
 import ../model
-import ./command { file, files_of, run, trace_of }
+import ./command { file, files_of, run }
 
 // Returns what follows the question, for hourly readings and any from a second logger.
 fn answer_for(readings: Str, second: Str = "?") -> Text {

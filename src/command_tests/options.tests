@@ -1,6 +1,7 @@
 // Command lines that are refused.
 import server/scenarios { CommandResult }
-import ./command { file, flowering, north_record, run, tillering, trace_of }
+import ../helpers { trace_of }
+import ./command { file, flowering, north_record, run, tillering }
 
 test "at least one trace has to be named" with scenarios { expect run("").exit_code == 2 }
 

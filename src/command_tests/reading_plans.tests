@@ -1,7 +1,8 @@
 // Which plans are refused, and which slips in a plan do no harm.
 import server/scenarios { CommandResult }
+import ../helpers { trace_of }
 import ../model
-import ./command { files_of, flowering, north_record, run, tillering, trace_of }
+import ./command { files_of, flowering, north_record, run, tillering }
 
 type MarkCount = Int where 0 <= it <= 3
 type MarkCounts = List<MarkCount> where 1 <= it.size <= 8

@@ -1,6 +1,7 @@
 // What --since leaves out, alone, with a limit and with a plan.
 import server/scenarios { CommandResult }
-import ./command { run, trace_of }
+import ../helpers { trace_of }
+import ./command { run }
 
 test "each timeline begins at --since, with the depths of what's left" with scenarios {
   trace = trace_of([

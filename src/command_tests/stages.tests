@@ -1,7 +1,8 @@
 // The answers under a plan, and their summary.
 import server/scenarios { CommandResult }
+import ../helpers { trace_of }
 import ../model
-import ./command { files_of, run, trace_of }
+import ./command { files_of, run }
 
 test "each stage is answered after its field's timelines, even with no records" with scenarios {
   plan = [

@@ -1,6 +1,7 @@
 // A field's timelines, and records that overlap or disagree.
 import server/scenarios { CommandResult }
-import ./command { file, run, trace_of }
+import ../helpers { trace_of }
+import ./command { file, run }
 
 test "each field has a timeline for its water and for each gate" with scenarios {
   input = trace_of([
