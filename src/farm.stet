@@ -9,9 +9,16 @@ pub type Field {
   pub readonly gates: Map<Text, List<Sample<GateState>>> = Map(),
 }
 
-pub type Farm { pub readonly fields: Map<Text, Field>, pub readonly damaged_count: Int }
+pub type Farm {
+  pub readonly fields: Map<Text, Field> = Map(),
+  pub readonly damaged_count: Int = 0,
+  empty_trace_count: Int = 0,
+  is_trace_empty: Bool = true,  // the trace that's being read has had only blank lines so far
+}
 
-pub fn Farm.new() -> Farm { Farm { fields: Map(), damaged_count: 0 } }
+pub fn Farm.new() -> Farm { Farm {} }
+
+pub fn Farm.has_bad_input(self) -> Bool { @damaged_count > 0 or @empty_trace_count > 0 }
 
 pub spec fn Farm.depths_of(self, field: Text) -> [Sample<Depth>] {
   if @fields.get(field) is some(found) { found.depths } else { [] }
@@ -53,6 +60,7 @@ pub fn Farm.add_line(edit self, line: [u8], position: Position) {
   claim succeeds == (is_blank or record.parse(line, position) succeeds)
   claim if fails damage { record.parse(line, position) fails damage }
   claim @damaged_count == old @damaged_count + if fails { 1 } else { 0 }
+  claim @is_trace_empty == (old @is_trace_empty and is_blank)
 
   // A damaged record adds nothing, and spoils nothing that was read before it.
   claim if fails or is_blank { identical(@fields, old @fields) }
@@ -61,6 +69,7 @@ pub fn Farm.add_line(edit self, line: [u8], position: Position) {
   }
 
   if line.trim().is_empty() { return }
+  @is_trace_empty = false
   parsed = record.parse(line, position) catch damage {
     @damaged_count += 1
     fail damage
@@ -71,6 +80,22 @@ pub fn Farm.add_line(edit self, line: [u8], position: Position) {
     :depths(samples) => field.depths.extend(samples)
     :gate(name, samples) => field.gates.get_or_insert(name, []).extend(samples)
   }
+}
+
+pub type EmptyTrace {}
+
+// Follows each trace's last line. Fails, after counting the trace, if all of its lines were blank.
+pub fn Farm.end_trace(edit self) {
+  claim fails == old @is_trace_empty and @is_trace_empty
+  claim @empty_trace_count == old @empty_trace_count + if fails { 1 } else { 0 }
+  claim identical(@fields, old @fields) and @damaged_count == old @damaged_count
+
+  if @is_trace_empty {
+    @empty_trace_count += 1
+    fail EmptyTrace {}
+  }
+
+  @is_trace_empty = true
 }
 
 spec fn is_within<T>(samples: [Sample<T>], whole: Period) -> Bool {

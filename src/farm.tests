@@ -6,6 +6,8 @@ pub fn farm_of(traces: [Text]) -> Farm {
     for at, line in text.lines() {
       farm.add_line(line, Position { trace, line: at + 1 }) catch _ {}
     }
+
+    farm.end_trace() catch _ {}
   }
 
   farm
@@ -39,4 +41,11 @@ test "a damaged record is counted and adds nothing, not even its good readings" 
   farm = farm_of([trace_of(["D a 2026-06-01T05:00 60 1 2 x"]) + "\n \t\n# a comment"])
   expect farm.fields.is_empty()
   expect farm.damaged_count == 2
+}
+
+test "a trace is empty if it has only blank lines, whatever came before it" {
+  good = trace_of(["D a 2026-06-01T05:00 60 1"])
+  expect farm_of(["", good, " \t\n\n", "damaged\n\n"]).empty_trace_count == 2
+  expect farm_of([good, each("", "damaged")]).has_bad_input()
+  expect not farm_of([good, "\n{good}\n"]).has_bad_input()
 }

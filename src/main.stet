@@ -2,7 +2,7 @@ import cli
 import io
 import printf
 import ./dryness { Limit }
-import ./farm { Farm }
+import ./farm { EmptyTrace, Farm }
 import ./period { WholeMinutes, parse_time, time_text }
 import ./plan { Plan }
 import ./record
@@ -54,27 +54,22 @@ fn read_plan(file: cli.File) -> Plan {
   stages
 }
 
-// Reports each damaged record and each empty trace on standard error, and carries on. Also returns
-// whether any trace was empty.
-fn read_traces(traces: [cli.FileOrDash], names: [Text]) -> (Farm, Bool) {
-  var farm = Farm.new(), has_empty_trace = false
+// Reports each damaged record and each empty trace on standard error, and carries on.
+fn read_traces(traces: [cli.FileOrDash], names: [Text]) -> Farm {
+  var farm = Farm.new()
   for index, file in traces {
-    var position = Position { trace: index, line: 0 }, is_empty = true
+    var position = Position { trace: index, line: 0 }
     io.reader_or_stdin(file.path()).each_line(line => {
       position.line += 1
-      is_empty = is_empty and line.trim().is_empty()
       farm.add_line(line, position) catch damage {
         io.print_error("{position.text(names)}: damaged record: {record.explain(damage)}")
       }
     })
 
-    if is_empty {
-      io.print_error("{names[index]}: no records")
-      has_empty_trace = true
-    }
+    farm.end_trace() catch EmptyTrace {} { io.print_error("{names[index]}: no records") }
   }
 
-  (farm, has_empty_trace)
+  farm
 }
 
 pub fn main() -> u8 {
@@ -89,9 +84,7 @@ pub fn main() -> u8 {
   }
 
   names = options.traces.map(file => printf.replace_control_chars(file.text()))
-  (farm, has_empty_trace) = read_traces(options.traces, names) catch e {
-    return io.report(2, "paddy: {e}")
-  }
+  farm = read_traces(options.traces, names) catch e { return io.report(2, "paddy: {e}") }
 
   output = match crop_plan {
     some(given) => report.text_under_plan(farm, given, options.since_time(), names)
@@ -102,5 +95,5 @@ pub fn main() -> u8 {
     return io.report(3, "paddy: the output is incomplete: {e}")
   }
 
-  if farm.damaged_count > 0 or has_empty_trace { 1 } else { 0 }
+  if farm.has_bad_input() { 1 } else { 0 }
 }
