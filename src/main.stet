@@ -38,20 +38,20 @@ type RefusedPlan { message: Text }
 // may fill it.
 fn read_plan(file: cli.File) -> Plan {
   name = printf.replace_control_chars(file.text())
-  var stages = Plan.new(), number = 0
+  var crop_plan = Plan.new(), number = 0
   io.reader(file.path()).each_line(line => {
     number += 1
-    stages.add_line(line) catch fault {
+    crop_plan.add_line(line) catch fault {
       fail RefusedPlan { message: "{name}:{number}: bad stage: {fault.reason}" }
     }
   })
 
-  if stages.first_stray_minute() is some(stray) {
+  if crop_plan.first_stray_minute() is some(stray) {
     problem = "field {stray.field} has one minute in no stage, from {time_text(stray.start)}"
     fail RefusedPlan { message: "{name}: {problem}. A stage should end when the next starts." }
   }
 
-  stages
+  crop_plan
 }
 
 // Reports each damaged record and each empty trace on standard error, and carries on.

@@ -1,20 +1,7 @@
-// Reads a grower's plan, which gives each field's stages. README.md describes the format.
-import cli
+// Keeps each field's stages, in order of time and with none overlapping.
 import sorted { SortedMap }
-import ./dryness { Limit, Stage }
-import ./period { Period, WholeMinutes, parse_time }
-
-pub table Fault    | reason: Str {
-  not_text         | "it isn't printable UTF-8 text"
-  invisible_edge   | "its FIELD has an invisible character at its start or end"
-  wrong_part_count | "it doesn't have the six parts FIELD STAGE START END LIMIT MAX-DRY"
-  bad_start        | "its START isn't a time such as 2026-06-01T06:30"
-  bad_end          | "its END isn't a time such as 2026-06-01T06:30"
-  bad_limit        | "its LIMIT isn't a whole number of millimeters, such as -150"
-  bad_max_dry      | "its MAX-DRY isn't 0 or more whole minutes, such as 36h or 2d"
-  ends_too_early   | "its END isn't after its START"
-  overlaps         | "it overlaps a stage of the same field on an earlier line"
-}
+import ./dryness { Stage }
+import ./plan_line { Fault }
 
 pub type Plan { fields: Map<Text, Schedule> }
   claim every _, schedule in @fields { schedule.by_end.entries().size > 0 }
@@ -89,26 +76,26 @@ fn Plan.stray_minute_of(self, field: Str) -> Moment? {
 
 // Fails with a Fault if the line is neither blank nor a stage that fits beside the others.
 pub fn Plan.add_line(edit self, line: [u8]) {
-  spec content = without_marks(line)
+  spec content = plan_line.without_marks(line)
   spec is_blank = content.trim().size == 0
   claim succeeds
     == (is_blank
-      or (parse(content) returns entry and not any other: Stage {
+      or (plan_line.parse(content) returns entry and not any other: Stage {
         (old self).has(entry.field, other) and other.period.overlaps(entry.stage.period)
       }))
 
   // The stage is added to its own field, and nothing else is added or lost.
   claim if is_blank { identical(self, old self) }
-  claim if succeeds and not is_blank and parse(content) returns entry {
+  claim if succeeds and not is_blank and plan_line.parse(content) returns entry {
     every field: Text, stage: Stage {
       @has(field, stage)
         == ((old self).has(field, stage) or (field == entry.field and stage == entry.stage))
     }
   }
 
-  unmarked = without_marks(line)
+  unmarked = plan_line.without_marks(line)
   if unmarked.trim().is_empty() { return }
-  entry = parse(unmarked)
+  entry = plan_line.parse(unmarked)
   @fields.get_or_insert(entry.field, Schedule { by_end: SortedMap.new() }).add(entry.stage)
 }
 
@@ -143,56 +130,4 @@ fn Schedule.add(edit self, take stage: Stage) {
   }
 
   _ = @by_end.put(stage.period.end, stage)
-}
-
-const byte_order_mark = "\u{feff}"
-
-// Each plan that was joined into the file may have left its mark, even an empty one.
-fn without_marks(line: [u8]) -> [u8] {
-  var rest = line
-  while rest.strip_prefix(byte_order_mark) is some(after) { rest = after }
-  rest
-}
-
-data Entry { field: Text, stage: Stage }
-
-fn parse(line: [u8]) -> Entry {
-  text = line.trim_end().utf8() else fail Fault.not_text
-  words = text.words().list()
-  if words is [field, ..] and has_invisible_edge(field) { fail Fault.invisible_edge }
-  if text.chars.any(char => char.is_unsafe_to_print()) { fail Fault.not_text }
-  parse_words(words)
-}
-
-// Such a name looks like another field's, but would be judged without that field's readings.
-fn has_invisible_edge(field: Str) -> Bool {
-  chars = field.char_list()
-  is_invisible(chars[0]) or is_invisible(chars[chars.size - 1])
-}
-
-fn is_invisible(char: Char) -> Bool {
-  char.is_space() or char is '\u{200b}' | '\u{2060}' | '\u{feff}'
-}
-
-fn parse_words(words: [Str]) -> Entry {
-  [field, name, start_word, end_word, depth_word, max_dry_word] =
-    words else fail Fault.wrong_part_count
-  start = parse_time(start_word) else fail Fault.bad_start
-  end = parse_time(end_word) else fail Fault.bad_end
-  depth = depth_word.to_int() else fail Fault.bad_limit
-  max_dry = parse_max_dry(max_dry_word) else fail Fault.bad_max_dry
-  if end <= start { fail Fault.ends_too_early }
-  stage = Stage { name, period: Period { start, end }, limit: Limit { depth, max_dry } }
-  Entry { field, stage }
-}
-
-data MaxDryOption { max_dry: WholeMinutes }
-
-MaxDryOption is cli.Cli
-
-// Reads the word as the command line does. `time.parse_duration` would accept more, since it
-// rounds.
-fn parse_max_dry(word: Str) -> Duration? {
-  option = cli.parse<MaxDryOption>("paddy", ["--max-dry={word}"]) catch _ { return none }
-  option.max_dry
 }

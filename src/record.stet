@@ -2,6 +2,7 @@
 // before it, not even the time, so losing one can't shift or stretch what the others say.
 import crc
 import ./period { Period, is_in_calendar, parse_time }
+import ./printable
 import ./sample { Depth, GateState, Position, Sample }
 
 pub data Record { field: Text, content: Content }
@@ -88,8 +89,7 @@ pub fn parse(line: [u8], position: Position) -> Record {
     body_of(line).utf8() is some(text) and spells_record(text.words().list(), result, position)
   }
 
-  text = checked_body(line).utf8() else fail Damage.not_text
-  if text.chars.any(char => char.is_unsafe_to_print()) { fail Damage.not_text }
+  text = printable.text_of(checked_body(line)) else fail Damage.not_text
   parse_words(text.words().list(), position)
 }
 
