@@ -1,8 +1,18 @@
-// Judges a whole farm under a plan.
-import ./dryness { Finding, Stage }
+// Judges a field by one limit, or a whole farm under a plan.
+import ./dryness { Finding, Limit, Stage, Verdict }
+import ./excerpt { Excerpt }
 import ./farm { Farm }
 import ./plan { Plan }
 import ./sample { Depth, Sample }
+
+pub data LimitFinding { verdict: Verdict, may_miss_a_spell: Bool }
+
+pub fn assess_limit(farm: Farm, excerpt: Excerpt, limit: Limit) -> LimitFinding {
+  verdict = dryness.judge(excerpt.field.depths, excerpt.whole, excerpt.shown.start, limit)
+
+  // Losing a field's first or last records shortens its period, and so leaves no gap to see.
+  LimitFinding { verdict, may_miss_a_spell: verdict is :within_limit(_) and farm.damaged_count > 0 }
+}
 
 // A field has no findings if it isn't in the plan, or has no stages left.
 pub data Assessment { field: Text, is_planned: Bool, findings: List<Finding> }

@@ -104,6 +104,10 @@ spec fn is_within<T>(samples: [Sample<T>], whole: Period) -> Bool {
   }
 }
 
+pub spec fn Field.lies_within(self, whole: Period) -> Bool {
+  is_within(@depths, whole) and every _, runs in @gates { is_within(runs, whole) }
+}
+
 spec fn has_start<T>(samples: [Sample<T>], start: Moment) -> Bool {
   any source in samples { source.period.start == start }
 }
@@ -115,7 +119,7 @@ spec fn has_end<T>(samples: [Sample<T>], end: Moment) -> Bool {
 // Runs from the start of the field's earliest record to the end of its latest, whether they're
 // about water or gates, and even if all of their readings are missing.
 pub fn Field.period(self) -> Period {
-  claim is_within(@depths, result) and every _, runs in @gates { is_within(runs, result) }
+  claim @lies_within(result)
   claim has_start(@depths, result.start) or any _, runs in @gates { has_start(runs, result.start) }
   claim has_end(@depths, result.end) or any _, runs in @gates { has_end(runs, result.end) }
 

@@ -1,6 +1,7 @@
 // Writes the text that a grower reads.
 import ./assessment { Assessment }
 import ./dryness { Doubt, Limit, Verdict }
+import ./excerpt { Coverage, Excerpt, coverage_of }
 import ./farm { Farm }
 import ./period { Period, length_text, time_text }
 import ./plan { Plan }
@@ -32,28 +33,32 @@ fn whole_text(take parts: List<Text>, farm: Farm) -> Text {
 }
 
 fn field_text(farm: Farm, name: Str, limit: Limit?, since: Moment?, trace_names: [Text]) -> Text {
-  field = farm.fields[name]
-  whole = field.period()
-  if since is some(cutoff) and whole.end <= cutoff {
-    return "Field {name}, no records since {time_text(cutoff)}\n"
-  }
-
-  shown = whole.since(since else whole.start)
-  water = timeline.build_since(field.depths, whole, shown.start)
-  var output = "Field {name}, {shown}\n" + section("Water", water_rows(water, trace_names))
-  for gate in field.gates.keys().sorted() {
-    stretches = timeline.build_since(field.gates[gate], whole, shown.start)
-    output += section("Gate {gate}", gate_rows(stretches, trace_names))
-  }
-
-  if limit is some(given) {
-    verdict = dryness.judge(field.depths, whole, shown.start, given)
-    output += verdict_text(verdict, given)
-
-    // Losing a field's first or last records shortens its period, and so leaves no gap to see.
-    if verdict is :within_limit(_) and farm.damaged_count > 0 {
-      output += "    That covers only {shown}. A damaged record may hide a spell outside it.\n"
+  coverage = coverage_of(farm, name, since)
+  var output = records_text(name, coverage, trace_names)
+  if limit is some(given) and coverage is :shown(excerpt) {
+    finding = assessment.assess_limit(farm, excerpt, given)
+    output += verdict_text(finding.verdict, given)
+    if finding.may_miss_a_spell {
+      output += "    That covers only {excerpt.shown}. A damaged record may hide a spell outside it.\n"
     }
+  }
+
+  output
+}
+
+fn records_text(name: Str, coverage: Coverage, trace_names: [Text]) -> Text {
+  match coverage {
+    :no_records => "Field {name}, no records\n"
+    :none_since(since) => "Field {name}, no records since {time_text(since)}\n"
+    :shown(excerpt) => excerpt_text(name, excerpt, trace_names)
+  }
+}
+
+fn excerpt_text(name: Str, excerpt: Excerpt, trace_names: [Text]) -> Text {
+  var output = "Field {name}, {excerpt.shown}\n"
+  output += section("Water", water_rows(excerpt.water(), trace_names))
+  for gate in excerpt.gate_names() {
+    output += section("Gate {gate}", gate_rows(excerpt.gate(gate), trace_names))
   }
 
   output
@@ -73,15 +78,16 @@ pub proof fn an_early_time_changes_no_field(
     field_text(farm, name, limit, since, trace_names)
       == field_text(farm, name, limit, none, trace_names)
   }
+
+  // This is what comes before its stages under a plan.
+  claim if since <= farm.fields[name].period().start {
+    records_text(name, coverage_of(farm, name, since), trace_names)
+      == records_text(name, coverage_of(farm, name, none), trace_names)
+  }
 }
 
 fn assessed_text(farm: Farm, assessed: Assessment, since: Moment?, trace_names: [Text]) -> Text {
-  var output = if farm.fields.has(assessed.field) {
-    field_text(farm, assessed.field, none, since, trace_names)
-  } else {
-    "Field {assessed.field}, no records\n"
-  }
-
+  var output = records_text(assessed.field, coverage_of(farm, assessed.field, since), trace_names)
   for finding in assessed.findings {
     output += section("Stage {finding.stage.name}, {finding.stage.period}", [])
     output += verdict_text(finding.verdict, finding.stage.limit)
