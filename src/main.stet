@@ -6,7 +6,7 @@ import ./farm { EmptyTrace, Farm }
 import ./period { WholeMinutes, parse_time, time_text }
 import ./plan { Plan }
 import ./record
-import ./report
+import ./report { Report }
 import ./sample { Depth, Position }
 
 // Prints each paddy field's timeline of water and gates.
@@ -86,9 +86,10 @@ pub fn main() -> u8 {
   names = options.traces.map(file => printf.replace_control_chars(file.text()))
   farm = read_traces(options.traces, names) catch e { return io.report(2, "paddy: {e}") }
 
+  report = Report { farm, since: options.since_time(), trace_names: names }
   output = match crop_plan {
-    some(given) => report.text_under_plan(farm, given, options.since_time(), names)
-    none => report.text(farm, options.dry_limit(), options.since_time(), names)
+    some(given) => report.text_under_plan(given)
+    none => report.text(options.dry_limit())
   }
 
   io.with_stdout(add => add(output)) catch e {

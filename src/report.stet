@@ -8,35 +8,36 @@ import ./plan { Plan }
 import ./sample { Depth, GateState }
 import ./timeline { State, Stretch, Witness }
 
-pub fn text(farm: Farm, limit: Limit?, since: Moment?, trace_names: [Text]) -> Text {
-  parts = farm.fields.keys().sorted().map(name => field_text(farm, name, limit, since, trace_names))
-  whole_text(parts, farm)
+pub data Report { farm: read Farm, since: Moment?, trace_names: [Text] }
+
+pub fn Report.text(self, limit: Limit?) -> Text {
+  @whole_text(@farm.fields.keys().sorted().map(name => @field_text(name, limit)))
 }
 
-pub fn text_under_plan(farm: Farm, plan: Plan, since: Moment?, trace_names: [Text]) -> Text {
+pub fn Report.text_under_plan(self, plan: Plan) -> Text {
   proved require every field: Text, start: Moment { not plan.has_stray_minute(field, start) }
 
-  assessments = assessment.assess(farm, plan, since)
-  var parts = assessments.map(assessed => assessed_text(farm, assessed, since, trace_names))
+  assessments = assessment.assess(@farm, plan, @since)
+  var parts = assessments.map(assessed => @assessed_text(assessed))
   if not assessments.is_empty() { parts.push(summary_text(assessments)) }
-  whole_text(parts, farm)
+  @whole_text(parts)
 }
 
-fn whole_text(take parts: List<Text>, farm: Farm) -> Text {
+fn Report.whole_text(self, take parts: List<Text>) -> Text {
   if parts.is_empty() { parts.push("There are no readable records.\n") }
-  if farm.damaged_count > 0 {
-    records = farm.damaged_count.with_noun("damaged record", "damaged records")
+  if @farm.damaged_count > 0 {
+    records = @farm.damaged_count.with_noun("damaged record", "damaged records")
     parts.push("Left out: {records}, which may be about fields or times not shown here.\n")
   }
 
   parts.join("\n")
 }
 
-fn field_text(farm: Farm, name: Str, limit: Limit?, since: Moment?, trace_names: [Text]) -> Text {
-  coverage = coverage_of(farm, name, since)
-  var output = records_text(name, coverage, trace_names)
+fn Report.field_text(self, name: Str, limit: Limit?) -> Text {
+  coverage = coverage_of(@farm, name, @since)
+  var output = @records_text(name, coverage)
   if limit is some(given) and coverage is :shown(excerpt) {
-    finding = assessment.assess_limit(farm, excerpt, given)
+    finding = assessment.assess_limit(@farm, excerpt, given)
     output += verdict_text(finding.verdict, given)
     if finding.may_miss_a_spell {
       output += "    That covers only {excerpt.shown}. A damaged record may hide a spell outside it.\n"
@@ -46,19 +47,28 @@ fn field_text(farm: Farm, name: Str, limit: Limit?, since: Moment?, trace_names:
   output
 }
 
-fn records_text(name: Str, coverage: Coverage, trace_names: [Text]) -> Text {
+fn Report.assessed_text(self, assessed: Assessment) -> Text {
+  var output = @records_text(assessed.field, coverage_of(@farm, assessed.field, @since))
+  for finding in assessed.findings {
+    output += heading("Stage {finding.stage.name}, {finding.stage.period}")
+    output += verdict_text(finding.verdict, finding.stage.limit)
+  }
+
+  output
+}
+
+fn Report.records_text(self, name: Str, coverage: Coverage) -> Text {
   match coverage {
     :no_records => "Field {name}, no records\n"
     :none_since(since) => "Field {name}, no records since {time_text(since)}\n"
-    :shown(excerpt) => excerpt_text(name, excerpt, trace_names)
+    :shown(excerpt) => @excerpt_text(name, excerpt)
   }
 }
 
-fn excerpt_text(name: Str, excerpt: Excerpt, trace_names: [Text]) -> Text {
-  var output = "Field {name}, {excerpt.shown}\n"
-  output += section("Water", water_rows(excerpt.water(), trace_names))
+fn Report.excerpt_text(self, name: Str, excerpt: Excerpt) -> Text {
+  var output = "Field {name}, {excerpt.shown}\n" + section("Water", @water_rows(excerpt.water()))
   for gate in excerpt.gate_names() {
-    output += section("Gate {gate}", gate_rows(excerpt.gate(gate), trace_names))
+    output += section("Gate {gate}", @gate_rows(excerpt.gate(gate)))
   }
 
   output
@@ -74,26 +84,17 @@ pub proof fn an_early_time_changes_no_field(
 ) {
   require farm.fields.has(name)
 
+  spec cut = Report { farm, since, trace_names }
+  spec uncut = Report { farm, since: none, trace_names }
   claim if since <= farm.fields[name].period().start {
-    field_text(farm, name, limit, since, trace_names)
-      == field_text(farm, name, limit, none, trace_names)
+    cut.field_text(name, limit) == uncut.field_text(name, limit)
   }
 
   // This is what comes before its stages under a plan.
   claim if since <= farm.fields[name].period().start {
-    records_text(name, coverage_of(farm, name, since), trace_names)
-      == records_text(name, coverage_of(farm, name, none), trace_names)
+    cut.records_text(name, coverage_of(farm, name, since))
+      == uncut.records_text(name, coverage_of(farm, name, none))
   }
-}
-
-fn assessed_text(farm: Farm, assessed: Assessment, since: Moment?, trace_names: [Text]) -> Text {
-  var output = records_text(assessed.field, coverage_of(farm, assessed.field, since), trace_names)
-  for finding in assessed.findings {
-    output += section("Stage {finding.stage.name}, {finding.stage.period}", [])
-    output += verdict_text(finding.verdict, finding.stage.limit)
-  }
-
-  output
 }
 
 fn summary_text(assessments: [Assessment]) -> Text {
@@ -127,8 +128,10 @@ fn stage_names(assessed: Assessment, is_wanted: fn(Verdict) -> Bool) -> Text {
 
 data Row { period: Period, label: Text, detail: Text = "" }
 
+fn heading(title: Str) -> Text { "  {title}\n" }
+
 fn section(title: Str, rows: [Row]) -> Text {
-  var output = "  {title}\n"
+  var output = heading(title)
   for row in rows {
     length = length_text(row.period.length()).pad_start("10d 23h 59m".size)
     line = "    {row.period} {length}  {row.label.pad_end("underground".size)}  {row.detail}"
@@ -151,24 +154,24 @@ fn water_key(state: State<Depth>) -> WaterKey {
   if state is :known(depth) { :measured(water_at(depth)) } else { :other(state) }
 }
 
-fn water_rows(stretches: [Stretch<Depth>], trace_names: [Text]) -> List<Row> {
+fn Report.water_rows(self, stretches: [Stretch<Depth>]) -> List<Row> {
   stretches.chunks_by(stretch => water_key(stretch.state)).map(run => {
     period = period_of(run)
     match run[0].state {
       :known(depth) => Row { period, label: water_at(depth).name, detail: depth_range(run) }
       :unknown => Row { period, label: "unknown" }
-      :disputed(a, b) => dispute_row(period, [a, b], trace_names, depth => "{depth} mm")
+      :disputed(a, b) => @dispute_row(period, [a, b], depth => "{depth} mm")
     }
   })
 }
 
-fn gate_rows(stretches: [Stretch<GateState>], trace_names: [Text]) -> List<Row> {
+fn Report.gate_rows(self, stretches: [Stretch<GateState>]) -> List<Row> {
   stretches.chunks_by(stretch => stretch.state).map(run => {
     period = period_of(run)
     match run[0].state {
       :known(state) => Row { period, label: state.name }
       :unknown => Row { period, label: "unknown" }
-      :disputed(a, b) => dispute_row(period, [a, b], trace_names, state => state.name)
+      :disputed(a, b) => @dispute_row(period, [a, b], state => state.name)
     }
   })
 }
@@ -181,14 +184,14 @@ fn depth_range(run: [Stretch<Depth>]) -> Text {
   if lowest == highest { "{lowest} mm" } else { "between {lowest} and {highest} mm" }
 }
 
-fn dispute_row<T>(
+fn Report.dispute_row<T>(
+  self,
   period: Period,
   witnesses: [Witness<T>],
-  trace_names: [Text],
   describe: fn(T) -> Text,
 ) -> Row {
   sides =
-    witnesses.map(witness => "{witness.position.text(trace_names)} says {describe(witness.value)}")
+    witnesses.map(witness => "{witness.position.text(@trace_names)} says {describe(witness.value)}")
   Row { period, label: "disputed", detail: sides.join(", but ") }
 }
 
@@ -205,10 +208,10 @@ fn verdict_text(verdict: Verdict, limit: Limit) -> Text {
     }))
     :open(doubts) => section("{question} OPEN", doubts.map(doubt => doubt_row(doubt)))
     :within_limit(:longest_spell(longest)) =>
-      section("{question} NO, the longest measured spell was {length_text(longest)}", [])
+      heading("{question} NO, the longest measured spell was {length_text(longest)}")
     :within_limit(:only_disputed) =>
-      section("{question} NO, it was measured that dry only where records disagree", [])
-    :within_limit(:never_measured) => section("{question} NO, it was never measured that dry", [])
+      heading("{question} NO, it was measured that dry only where records disagree")
+    :within_limit(:never_measured) => heading("{question} NO, it was never measured that dry")
   }
 }
 

@@ -12,6 +12,10 @@ fn limit_of(question: model.Question?) -> Limit? {
   question.map(asked => Limit { depth: asked.depth, max_dry: 1m * asked.minutes() })
 }
 
+fn report_on(farm: Farm, since: Moment?) -> Report {
+  Report { farm, since, trace_names: model.trace_names }
+}
+
 // A farm and a time to report on, both as the model and as the program take them.
 data Case { records: List<model.Logged>, since_slot: Int, farm: Farm, since: Moment? }
 
@@ -32,7 +36,7 @@ test "the whole report is the model's, with a limit or without" (
   question: model.Question?,
 ) {
   case = each_case(drawn, slot)
-  printed = text(case.farm, limit_of(question), case.since, model.trace_names)
+  printed = report_on(case.farm, case.since).text(limit_of(question))
   expect model.with_disputes_checked(printed, case.records)
     == model.expected_report(case.records, question, case.since_slot)
 }
@@ -43,12 +47,8 @@ test "the whole report under a plan is the model's" (
   crops: model.Crops,
 ) {
   case = each_case(drawn, slot)
-  printed = text_under_plan(
-    case.farm,
-    plan_of(model.plan_text(crops).lines()),
-    case.since,
-    model.trace_names,
-  )
+  drawn_plan = plan_of(model.plan_text(crops).lines())
+  printed = report_on(case.farm, case.since).text_under_plan(drawn_plan)
   expect model.with_disputes_checked(printed, case.records)
     == model.expected_plan_report(case.records, crops, case.since_slot)
 }
@@ -58,13 +58,12 @@ test "a time before every record and stage changes no byte of the report" (
   question: model.Question?,
   crops: model.Crops,
 ) {
-  early = hour(0) - 1m
   drawn_farm = farm_of(traces_of(records))
   drawn_plan = plan_of(model.plan_text(crops).lines())
-  expect text(drawn_farm, limit_of(question), early, model.trace_names)
-    == text(drawn_farm, limit_of(question), none, model.trace_names)
-  expect text_under_plan(drawn_farm, drawn_plan, early, model.trace_names)
-    == text_under_plan(drawn_farm, drawn_plan, none, model.trace_names)
+  early = report_on(drawn_farm, hour(0) - 1m)
+  uncut = report_on(drawn_farm, none)
+  expect early.text(limit_of(question)) == uncut.text(limit_of(question))
+  expect early.text_under_plan(drawn_plan) == uncut.text_under_plan(drawn_plan)
 }
 
 type StartHour = Int where 0 <= it <= 9
@@ -112,7 +111,7 @@ fn printed_labels(printed: Str, hour: Int) -> List<Text> {
 test "each hour is printed once, as the intact records describe it" (records: List<HourlyRecord>) {
   drawn_farm = farm_of([records.map(hourly => hourly.line()).join("\n")])
   expect drawn_farm.damaged_count == records.count(hourly => hourly.is_cut_short)
-  printed = text(drawn_farm, none, none, ["trace"])
+  printed = report_on(drawn_farm, since: none).text(limit: none)
   for hour in 0..13 {
     labels = printed_labels(printed, hour)
     expect labels.size <= 1
