@@ -20,9 +20,8 @@ pub fn coverage_of(farm: Farm, name: Str, since: Moment?) -> Coverage {
 
   field = farm.fields.get(name) else return :no_records
   whole = field.period()
-  start = since else whole.start
-  if whole.end <= start { return :none_since(start) }
-  :shown(Excerpt { field, whole, shown: whole.since(start) })
+  if since is some(since_time) and whole.end <= since_time { return :none_since(since_time) }
+  :shown(Excerpt { field, whole, shown: whole.since(since else whole.start) })
 }
 
 pub fn Excerpt.water(self) -> List<Stretch<Depth>> {

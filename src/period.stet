@@ -22,18 +22,18 @@ pub spec fn Period.overlaps(self, other: Period) -> Bool {
 
 pub fn Period.covers(self, other: Period) -> Bool { @start <= other.start and other.end <= @end }
 
-// Returns the part of the period that's before `cutoff`.
-pub fn Period.until(self, cutoff: Moment) -> Period {
-  require @start < cutoff
+// Returns the part of the period that's before `end`.
+pub fn Period.until(self, end: Moment) -> Period {
+  require @start < end
 
-  Period { start: @start, end: min(@end, cutoff) }
+  Period { start: @start, end: min(@end, end) }
 }
 
-// Returns the part of the period from `cutoff` on.
-pub fn Period.since(self, cutoff: Moment) -> Period {
-  require cutoff < @end
+// Returns the part of the period from `start` on.
+pub fn Period.since(self, start: Moment) -> Period {
+  require start < @end
 
-  Period { start: max(@start, cutoff), end: @end }
+  Period { start: max(@start, start), end: @end }
 }
 
 // Returns the time that's in both.

@@ -14,8 +14,8 @@ spec fn reached(water: [Stretch<Moisture>], count: Int, stage: Period) -> Moment
   if 0 <= count < water.size { water[count].period.start } else { stage.end }
 }
 
-spec fn Season.are_spells(self, spells: [Spell], cutoff: Moment, kind: SpellKind) -> Bool {
-  (every spell in spells { @is_spell(spell.period, cutoff, kind) })
+spec fn Season.are_spells(self, spells: [Spell], until: Moment, kind: SpellKind) -> Bool {
+  (every spell in spells { @is_spell(spell.period, until, kind) })
     and every later in 0..spells.size {
       every at in 0..later { spells[at].period.end < spells[later].period.start }
     }
@@ -103,7 +103,7 @@ proof fn cutting_keeps_the_spells(whole: Season, cut: Season) {
 // The spell ends within the stage and after `since`, and is longer than the stage allows.
 spec fn counts_against(spell: Period, stage: Stage, since: Moment?) -> Bool {
   stage.period.start < spell.end <= stage.period.end
-    and (if since is some(cutoff) { cutoff < spell.end })
+    and (if since is some(since_time) { since_time < spell.end })
     and spell.length() > stage.limit.max_dry
 }
 

@@ -26,12 +26,12 @@ spec fn Season.is_dry_throughout(self, period: Period, kind: SpellKind) -> Bool 
   }
 }
 
-// The period runs from a spell's own beginning to its end or the cutoff, whichever comes first.
-spec fn Season.is_spell(self, period: Period, cutoff: Moment, kind: SpellKind) -> Bool {
+// The period runs from a spell's own beginning to its end or `until`, whichever comes first.
+spec fn Season.is_spell(self, period: Period, until: Moment, kind: SpellKind) -> Bool {
   @is_dry_throughout(period, kind)
     and not @is_dry_just_before(period.start, kind)
-    and period.end <= cutoff
-    and (period.end == cutoff or not @is_dry(period.end, kind))
+    and period.end <= until
+    and (period.end == until or not @is_dry(period.end, kind))
 }
 
 spec fn Season.is_stage_spell(self, period: Period, stage: Period, kind: SpellKind) -> Bool {
@@ -120,7 +120,7 @@ spec fn are_remaining(findings: [Finding], stages: [Stage], since: Moment?) -> B
       any stage in stages { is_rest_of(finding.stage, stage, since) }
     })
     and every stage in stages {
-      (since is some(cutoff) and stage.period.end <= cutoff)
+      (since is some(since_time) and stage.period.end <= since_time)
         or any finding in findings { is_rest_of(finding.stage, stage, since) }
     }
 }

@@ -21,39 +21,39 @@ pub fn judge_stages_since(
   // Rule 6 of NOTES.md.
   claim every finding in result { tells_of_dry_readings(finding, readings) }
 
-  cutoff = since else return judge_stages(readings, stages)
-  pieces = cut_at(stages, cutoff)
+  since_time = since else return judge_stages(readings, stages)
+  pieces = cut_at(stages, since_time)
   proof cutting_keeps_the_spells(Season { readings, stages }, Season { readings, stages: pieces })
-  judge_stages(readings, pieces).filter(finding => cutoff < finding.stage.period.end)
+  judge_stages(readings, pieces).filter(finding => since_time < finding.stage.period.end)
 }
 
-// Cuts the stage that spans `cutoff` in two, if there is one.
-fn cut_at(stages: [Stage], cutoff: Moment) -> List<Stage> {
+// Cuts the stage that spans `since` in two, if there is one.
+fn cut_at(stages: [Stage], since: Moment) -> List<Stage> {
   proved require are_in_sequence(stages)
 
   claim are_in_sequence(result)
   claim result == stages or any at: Int { is_cut(stages, result, at) }
-  claim if (every stage in stages { cutoff <= stage.period.start }) { result == stages }
+  claim if (every stage in stages { since <= stage.period.start }) { result == stages }
   claim every piece in result {
-    if cutoff < piece.period.end {
-      any stage in stages { is_rest_of(piece, stage, cutoff) }
+    if since < piece.period.end {
+      any stage in stages { is_rest_of(piece, stage, since) }
     }
   }
 
   claim every stage in stages {
-    if cutoff < stage.period.end {
-      any piece in result { is_rest_of(piece, stage, cutoff) }
+    if since < stage.period.end {
+      any piece in result { is_rest_of(piece, stage, since) }
     }
   }
 
-  at = stages.find_where(stage => stage.period.start < cutoff < stage.period.end) else return stages
+  at = stages.find_where(stage => stage.period.start < since < stage.period.end) else return stages
   stage = stages[at]
-  earlier = Stage { ..stage, period: Period { start: stage.period.start, end: cutoff } }
-  later = Stage { ..stage, period: Period { start: cutoff, end: stage.period.end } }
+  earlier = Stage { ..stage, period: stage.period.until(since) }
+  later = Stage { ..stage, period: stage.period.since(since) }
   stages[..at] + [earlier, later] + stages[at + 1..]
 }
 
-pub fn judge_stages(readings: [Sample<Depth>], stages: [Stage]) -> List<Finding> {
+fn judge_stages(readings: [Sample<Depth>], stages: [Stage]) -> List<Finding> {
   proved require are_in_sequence(stages)
 
   claim result.size == stages.size
