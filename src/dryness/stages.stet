@@ -1,8 +1,6 @@
 // Judges each of a field's stages by its own limit.
 part of dryness
 
-pub data Finding { stage: Stage, verdict: Verdict }
-
 // Leaves out the time before `since`. The earlier stages are still followed, because a spell that's
 // under way by then counts from its own beginning.
 pub fn judge_stages_since(

@@ -1,6 +1,12 @@
 // What's claimed of a stage's answer, in terms that call none of the code that they check.
 part of dryness
 
+pub spec fn are_in_sequence(stages: [Stage]) -> Bool {
+  every later in 0..stages.size {
+    every at in 0..later { stages[at].period.end <= stages[later].period.start }
+  }
+}
+
 // All that a field is judged from.
 spec data Season { readings: List<Sample<Depth>>, stages: List<Stage> }
 
