@@ -11,7 +11,6 @@
 part dryness/limit, dryness/limit_promises, dryness/limit_lemmas
 part dryness/stages, dryness/stage_promises, dryness/stage_lemmas, dryness/cut_lemmas
 part dryness/spells, dryness/spell_promises, dryness/spell_lemmas
-part dryness/runs
 
 import ./period { Period }
 import ./sample { Depth, Sample }

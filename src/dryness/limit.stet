@@ -43,97 +43,54 @@ fn judge_timeline(water: [Stretch<Moisture>], since: Moment, max_dry: Duration) 
   }
 
   spells = measured_spells(water, since, max_dry)
-  long_spells = spells.filter(spell => spell.length() > max_dry)
-  if not long_spells.is_empty() { return :too_long(long_spells) }
+  long_spells = spells.filter(spell => spell.period.length() > max_dry)
+  if not long_spells.is_empty() { return :too_long(long_spells.map(spell => spell.period)) }
 
-  doubtful = doubtful_runs(water, since, max_dry)
-  if not doubtful.is_empty() { return :open(doubtful.map(run => doubt_about(run, water))) }
+  doubts = doubts_in(water, since, max_dry)
+  if not doubts.is_empty() { return :open(doubts) }
 
-  :within_limit(dry_time_of(spells.map(spell => spell.length()).max(), water, since))
+  :within_limit(dry_time_of(spells.map(spell => spell.period.length()).max(), water, since))
 }
 
-fn measured_spells(water: [Stretch<Moisture>], since: Moment, max_dry: Duration) -> List<Period> {
-  proved require is_ascending(water)
+fn measured_spells(water: [Stretch<Moisture>], since: Moment, max_dry: Duration) -> List<Spell> {
+  proved require timeline.is_unbroken(water)
 
-  claim (any spell in result { spell.length() > max_dry })
+  claim (any spell in result { spell.period.length() > max_dry })
     == shows_long_spell(water, since, max_dry)
-  claim lists_spells(result, water, since, 0s)
+  claim lists_spells(result.map(spell => spell.period), water, since, 0s)
   claim if result.size == 0 {
     every stretch in water { stretch.period.end <= since or not reads_dry(stretch) }
   }
 
-  runs = runs_since(water.map(stretch => is_dry(stretch)), water, since)
-  runs.map(run => run.period(water))
-}
-
-fn doubtful_runs(water: [Stretch<Moisture>], since: Moment, max_dry: Duration) -> List<Run> {
-  proved require is_ascending(water)
-
-  claim (result.size > 0)
-    == (allows_long_spell(water, since, max_dry) or may_be_dry_at_edge(water, since))
-  claim are_apart(result)
-  claim every run in result { is_doubtful(water, run.first, run.last, since, max_dry) }
-  claim every first: Int, last: Int {
-    if is_doubtful(water, first, last, since, max_dry) { result.has(Run { first, last }) }
-  }
-
-  runs = runs_since(water.map(stretch => may_be_dry(stretch)), water, since)
-
-  // A time with no wet reading lies within one run.
-  prove every first: Int, last: Int {
-    if 0 <= first <= last and ends_after(water, last, since) and never_wet(water, first, last) {
-      any run in runs { run.first <= first and last <= run.last }
-    }
-  }
-
-  runs.filter(run => leaves_doubt(run, water, max_dry))
-}
-
-// Returns the runs of flagged stretches that end after `since`, each from its own beginning.
-fn runs_since(flags: [Bool], water: [Stretch<Moisture>], since: Moment) -> List<Run> {
-  proved require flags.size == water.size, is_ascending(water)
-
-  claim are_apart(result)
-  claim every run in result { run.is_whole(flags) and ends_after(water, run.last, since) }
-  claim every at, flag in flags {
-    if flag and ends_after(water, at, since) { is_in_a_run(result, at) }
-  }
-
-  runs_of(flags).filter(run => since < water[run.last].period.end)
-}
-
-fn Run.period(self, water: [Stretch<Moisture>]) -> Period {
-  Period { start: water[@first].period.start, end: water[@last].period.end }
+  spells = spells_since(water, since, :measured)
+  proof spells_cover_runs(spells, water, since, :measured)
+  spells
 }
 
 // A spell that may reach past either end of the records could be of any length, whether it was
 // measured there or lies in a gap.
-fn leaves_doubt(run: Run, water: [Stretch<Moisture>], max_dry: Duration) -> Bool {
-  run.first == 0 or run.last == water.size - 1 or run.period(water).length() > max_dry
+fn doubts_in(water: [Stretch<Moisture>], since: Moment, max_dry: Duration) -> List<Doubt> {
+  proved require timeline.is_unbroken(water)
+
+  claim (result.size > 0)
+    == (allows_long_spell(water, since, max_dry) or may_be_dry_at_edge(water, since))
+  claim lists_doubts(result, water, since, max_dry)
+
+  possible = spells_since(water, since, :possible)
+  prove is_ascending(water)
+  proof spells_cover_runs(possible, water, since, :possible)
+  possible
+    .map(spell => doubt_about(spell, water))
+    .filter(
+      doubt => doubt.may_begin_earlier or doubt.may_end_later or doubt.period.length() > max_dry
+    )
 }
 
-fn doubt_about(run: Run, water: [Stretch<Moisture>]) -> Doubt {
-  proved require timeline.is_unbroken(water)
-  proved require 0 <= run.first <= run.last < water.size and never_wet(water, run.first, run.last)
-
-  claim describes(result, water, run.first, run.last)
-
-  stretches = water[run.first..run.last + 1]
-  var measured_dry = 0s
-  for at, stretch in stretches {
-    invariant measured_dry.micros() == micros_dry(stretches[..at])
-    invariant measured_dry >= 0s and micros_in_gaps(stretches[..at]) >= 0
-    invariant at == 0
-      or measured_dry.micros() + micros_in_gaps(stretches[..at])
-        == stretches[at - 1].period.end.micros() - stretches[0].period.start.micros()
-
-    if is_dry(stretch) { measured_dry += stretch.period.length() }
-  }
-
+fn doubt_about(spell: Spell, water: [Stretch<Moisture>]) -> Doubt {
   Doubt {
-    period: run.period(water),
-    measured_dry,
-    may_begin_earlier: run.first == 0,
-    may_end_later: run.last == water.size - 1,
+    period: spell.period,
+    measured_dry: spell.measured_dry,
+    may_begin_earlier: spell.period.start == water[0].period.start,
+    may_end_later: spell.period.end == water[water.size - 1].period.end,
   }
 }

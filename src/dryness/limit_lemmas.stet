@@ -172,3 +172,33 @@ proof fn long_time_counts(
   claim if never_wet(water, first, last) { allows_long_spell(water, since, max_dry) }
   claim if always_dry(water, first, last) { shows_long_spell(water, since, max_dry) }
 }
+
+proof fn spells_cover_runs(
+  spells: [Spell],
+  water: [Stretch<Moisture>],
+  since: Moment,
+  kind: SpellKind,
+) {
+  require timeline.is_unbroken(water), are_spells_since(spells, water, since, kind)
+
+  claim every first: Int, last: Int {
+    if 0 <= first <= last
+        and ends_after(water, last, since)
+        and (every at, stretch in water {
+          if first <= at <= last { reads_as(stretch, kind) }
+        }) {
+      any spell in spells {
+        spell.period.start <= water[first].period.start
+          and water[last].period.end <= spell.period.end
+      }
+    }
+  }
+
+  claim every first: Int, last: Int {
+    if is_run(water, first, last, kind) and ends_after(water, last, since) {
+      any spell in spells { is_span(spell.period, water, first, last) }
+    }
+  }
+
+  prove is_ascending(water)
+}

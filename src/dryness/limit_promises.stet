@@ -101,12 +101,6 @@ spec fn always_dry(water: [Stretch<Moisture>], first: Int, last: Int) -> Bool {
   }
 }
 
-spec fn never_wet(water: [Stretch<Moisture>], first: Int, last: Int) -> Bool {
-  every at, stretch in water {
-    if first <= at <= last { not reads_wet(stretch) }
-  }
-}
-
 spec fn shows_long_spell(water: [Stretch<Moisture>], since: Moment, max_dry: Duration) -> Bool {
   any first: Int, last: Int {
     is_long(water, first, last, max_dry)
@@ -127,12 +121,6 @@ spec fn allows_long_spell(water: [Stretch<Moisture>], since: Moment, max_dry: Du
 spec fn may_be_dry_at_edge(water: [Stretch<Moisture>], since: Moment) -> Bool {
   (any last: Int { ends_after(water, last, since) and never_wet(water, 0, last) })
     or (ends_after(water, water.size - 1, since) and not reads_wet(water[water.size - 1]))
-}
-
-spec fn is_span(period: Period, water: [Stretch<Moisture>], first: Int, last: Int) -> Bool {
-  0 <= first <= last < water.size
-    and period.start == water[first].period.start
-    and period.end == water[last].period.end
 }
 
 // These stretches all read dry, and those on either side of them don't.
@@ -198,18 +186,6 @@ spec fn is_doubtful(
     and (first == 0 or reads_wet(water[first - 1]))
     and (last == water.size - 1 or reads_wet(water[last + 1]))
     and (is_long(water, first, last, max_dry) or first == 0 or last == water.size - 1)
-}
-
-spec fn micros_in(stretch: Stretch<Moisture>) -> Int {
-  stretch.period.end.micros() - stretch.period.start.micros()
-}
-
-spec fn micros_dry(stretches: [Stretch<Moisture>]) -> Int {
-  stretches.sum(stretch => if reads_dry(stretch) { micros_in(stretch) } else { 0 })
-}
-
-spec fn micros_in_gaps(stretches: [Stretch<Moisture>]) -> Int {
-  stretches.sum(stretch => if stretch.state is :known(_) { 0 } else { micros_in(stretch) })
 }
 
 spec fn describes(doubt: Doubt, water: [Stretch<Moisture>], first: Int, last: Int) -> Bool {

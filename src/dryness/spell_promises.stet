@@ -83,3 +83,86 @@ spec fn is_in_order(periods: [Period]) -> Bool {
     every at in 0..later { periods[at].end <= periods[later].start }
   }
 }
+
+spec fn never_wet(water: [Stretch<Moisture>], first: Int, last: Int) -> Bool {
+  every at, stretch in water {
+    if first <= at <= last { not reads_wet(stretch) }
+  }
+}
+
+spec fn is_span(period: Period, water: [Stretch<Moisture>], first: Int, last: Int) -> Bool {
+  0 <= first <= last < water.size
+    and period.start == water[first].period.start
+    and period.end == water[last].period.end
+}
+
+spec fn micros_in(stretch: Stretch<Moisture>) -> Int {
+  stretch.period.end.micros() - stretch.period.start.micros()
+}
+
+spec fn micros_dry(stretches: [Stretch<Moisture>]) -> Int {
+  stretches.sum(stretch => if reads_dry(stretch) { micros_in(stretch) } else { 0 })
+}
+
+spec fn micros_in_gaps(stretches: [Stretch<Moisture>]) -> Int {
+  stretches.sum(stretch => if stretch.state is :known(_) { 0 } else { micros_in(stretch) })
+}
+
+spec fn reads_as(stretch: Stretch<Moisture>, kind: SpellKind) -> Bool {
+  match kind {
+    :measured => reads_dry(stretch)
+    :possible => not reads_wet(stretch)
+  }
+}
+
+// These stretches are all dry enough for this kind of spell, and those on either side aren't.
+spec fn is_run(water: [Stretch<Moisture>], first: Int, last: Int, kind: SpellKind) -> Bool {
+  0 <= first <= last < water.size
+    and (every at, stretch in water {
+      if first <= at <= last { reads_as(stretch, kind) }
+    })
+    and (first == 0 or not reads_as(water[first - 1], kind))
+    and (last == water.size - 1 or not reads_as(water[last + 1], kind))
+}
+
+spec fn sums_up(spell: Spell, water: [Stretch<Moisture>], first: Int, last: Int) -> Bool {
+  is_span(spell.period, water, first, last)
+    and spell.measured_dry.micros() == micros_dry(water[first..last + 1])
+    and (spell.period.length() - spell.measured_dry).micros()
+      == micros_in_gaps(water[first..last + 1])
+}
+
+spec fn is_spell_since(
+  spell: Spell,
+  water: [Stretch<Moisture>],
+  since: Moment,
+  kind: SpellKind,
+) -> Bool {
+  since < spell.period.end and any first: Int, last: Int {
+    is_run(water, first, last, kind) and sums_up(spell, water, first, last)
+  }
+}
+
+spec fn is_in_a_spell(stretch: Stretch<Moisture>, spells: [Spell]) -> Bool {
+  any spell in spells { spell.period.covers(stretch.period) }
+}
+
+spec fn are_apart(spells: [Spell]) -> Bool {
+  every later in 0..spells.size {
+    every at in 0..later { spells[at].period.end < spells[later].period.start }
+  }
+}
+
+// These are all of the timeline's spells that end after `since`, whole, once each and in order.
+spec fn are_spells_since(
+  spells: [Spell],
+  water: [Stretch<Moisture>],
+  since: Moment,
+  kind: SpellKind,
+) -> Bool {
+  are_apart(spells)
+    and (every spell in spells { is_spell_since(spell, water, since, kind) })
+    and every stretch in water {
+      if reads_as(stretch, kind) and since < stretch.period.end { is_in_a_spell(stretch, spells) }
+    }
+}

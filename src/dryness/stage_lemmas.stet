@@ -4,21 +4,13 @@ part of dryness
 spec fn Season.agrees_with(self, water: [Stretch<Moisture>], kind: SpellKind) -> Bool {
   every stretch in water {
     every moment: Moment {
-      if stretch.period.includes(moment) { @is_dry(moment, kind) == kind.admits(stretch) }
+      if stretch.period.includes(moment) { @is_dry(moment, kind) == reads_as(stretch, kind) }
     }
   }
 }
 
-// Where the first `count` stretches end.
-spec fn reached(water: [Stretch<Moisture>], count: Int, stage: Period) -> Moment {
-  if 0 <= count < water.size { water[count].period.start } else { stage.end }
-}
-
 spec fn Season.are_spells(self, spells: [Spell], until: Moment, kind: SpellKind) -> Bool {
-  (every spell in spells { @is_spell(spell.period, until, kind) })
-    and every later in 0..spells.size {
-      every at in 0..later { spells[at].period.end < spells[later].period.start }
-    }
+  (every spell in spells { @is_spell(spell.period, until, kind) }) and are_apart(spells)
 }
 
 // If a spell is under way at `now`, it's the last of these.
@@ -40,6 +32,14 @@ spec fn Season.are_stage_spells(self, spells: [Spell], stage: Period, kind: Spel
     }
 }
 
+// The period is a spell, or the part of one that's in the stage.
+spec fn Season.is_spell_within(self, period: Period, stage: Period, kind: SpellKind) -> Bool {
+  stage.covers(period)
+    and @is_dry_throughout(period, kind)
+    and (period.start == stage.start or not @is_dry_just_before(period.start, kind))
+    and (period.end == stage.end or not @is_dry(period.end, kind))
+}
+
 proof fn stage_follows_season(season: Season, water: [Stretch<Moisture>], at: Int) {
   require are_in_sequence(season.stages), 0 <= at < season.stages.size
   require timeline.fills(water, season.stages[at].period.start, season.stages[at].period.end)
@@ -48,6 +48,68 @@ proof fn stage_follows_season(season: Season, water: [Stretch<Moisture>], at: In
   claim season.agrees_with(water, :measured) and season.agrees_with(water, :possible)
 
   prove is_ascending(water)
+}
+
+// Each spell of the stage's own timeline is one of the season's, except that the first may have
+// begun before the stage did.
+proof fn spells_follow_season(
+  season: Season,
+  spells: [Spell],
+  water: [Stretch<Moisture>],
+  stage: Period,
+  kind: SpellKind,
+) {
+  require timeline.fills(water, stage.start, stage.end), season.agrees_with(water, kind)
+  require are_spells_since(spells, water, stage.start, kind)
+
+  claim every spell in spells { season.is_spell_within(spell.period, stage, kind) }
+  claim every moment: Moment {
+    if stage.includes(moment) and season.is_dry(moment, kind) {
+      any spell in spells { spell.period.includes(moment) }
+    }
+  }
+
+  prove every first: Int, last: Int, period: Period {
+    if is_run(water, first, last, kind) and is_span(period, water, first, last) {
+      season.is_spell_within(period, stage, kind)
+    }
+  } by {
+    run_follows_season(season, water, first, last, period, stage, kind)
+  }
+
+  prove every moment: Moment {
+    if stage.includes(moment) and season.is_dry(moment, kind) {
+      any spell in spells { spell.period.includes(moment) }
+    }
+  } by {
+    spec at = index_at(water, moment)
+    prove at < water.size and water[at].period.includes(moment)
+  }
+}
+
+proof fn run_follows_season(
+  season: Season,
+  water: [Stretch<Moisture>],
+  first: Int,
+  last: Int,
+  period: Period,
+  stage: Period,
+  kind: SpellKind,
+) {
+  require timeline.fills(water, stage.start, stage.end), season.agrees_with(water, kind)
+  require is_run(water, first, last, kind), is_span(period, water, first, last)
+
+  claim season.is_spell_within(period, stage, kind)
+
+  prove is_ascending(water)
+  prove if first > 0 { water[first - 1].period.includes(period.start - 1us) }
+  prove if last + 1 < water.size { water[last + 1].period.includes(period.end) }
+  prove every moment: Moment {
+    if period.includes(moment) { season.is_dry(moment, kind) }
+  } by {
+    spec at = index_at(water, moment)
+    prove first <= at <= last and water[at].period.includes(moment)
+  }
 }
 
 proof fn spells_lead_to_next_stage(season: Season, spells: [Spell], at: Int, kind: SpellKind) {

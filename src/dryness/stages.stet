@@ -76,8 +76,8 @@ fn judge_stages(readings: [Sample<Depth>], stages: [Stage]) -> List<Finding> {
     prove follows_readings(water, readings, stage.limit)
     proof stage_follows_season(season, water, at)
     proof dry_readings_are_shown(readings, water, stage.period, stage.period.start, stage.limit)
-    carry_on(edit measured, water, stage.period, :measured, season)
-    carry_on(edit possible, water, stage.period, :possible, season)
+    measured = carry_on(measured, water, stage.period, :measured, season)
+    possible = carry_on(possible, water, stage.period, :possible, season)
     proof spells_lead_to_next_stage(season, measured, at, :measured)
     proof spells_lead_to_next_stage(season, possible, at, :possible)
     verdict = stage_verdict(measured, possible, water, stage, season)
@@ -144,51 +144,30 @@ fn Window.advance(edit self, period: Period) -> List<Sample<Depth>> {
   @current.map(reading => Sample { ..reading, period: reading.period.shared_with(period) })
 }
 
-// A measured spell has no gaps, and a possible one takes them all to be dry.
-type SpellKind = measured | possible
-
-data Spell { period: Period, measured_dry: Duration }
-
-fn SpellKind.admits(self, stretch: Stretch<Moisture>) -> Bool {
-  match self {
-    :measured => is_dry(stretch)
-    :possible => may_be_dry(stretch)
-  }
-}
-
-// Replaces the previous stage's spells with those that reach into this one. A spell only grows by
-// time that touches it, so it ends where there's time in no stage.
+// Returns the spells that reach into the stage. The first continues the last of the previous
+// stage's if the two touch, so a spell ends where there's time in no stage.
 fn carry_on(
-  edit spells: List<Spell>,
+  previous: [Spell],
   water: [Stretch<Moisture>],
   stage: Period,
   kind: SpellKind,
   season: ProofOnly<Season>,
-) {
+) -> List<Spell> {
   proved require timeline.fills(water, stage.start, stage.end), season.agrees_with(water, kind)
-  proved require season.lead_up_to(spells, stage.start, kind)
+  proved require season.lead_up_to(previous, stage.start, kind)
 
-  claim season.are_stage_spells(spells, stage, kind) and season.lead_up_to(spells, stage.end, kind)
+  claim season.are_stage_spells(result, stage, kind) and season.lead_up_to(result, stage.end, kind)
 
-  for at, stretch in water {
-    invariant season.lead_up_to(spells, reached(water, at, stage), kind)
-    invariant every moment: Moment {
-      if stage.start <= moment < reached(water, at, stage) and season.is_dry(moment, kind) {
-        any spell in spells { spell.period.includes(moment) }
-      }
-    }
-
-    if not kind.admits(stretch) { continue }
-    measured_dry = if is_dry(stretch) { stretch.period.length() } else { 0s }
-    if edit spells.last() is some(last) and last.period.end == stretch.period.start {
-      last.period = last.period.spanning(stretch.period)
-      last.measured_dry += measured_dry
-    } else {
-      spells.push(Spell { period: stretch.period, measured_dry })
-    }
+  var spells = spells_since(water, stage.start, kind)
+  proof spells_follow_season(season, spells, water, stage, kind)
+  if previous.last() is some(last)
+      and edit spells.first() is some(first)
+      and last.period.end == first.period.start {
+    first.period = last.period.spanning(first.period)
+    first.measured_dry += last.measured_dry
   }
 
-  spells.retain(spell => spell.period.end > stage.start)
+  spells
 }
 
 fn stage_verdict(
