@@ -42,14 +42,8 @@ fn judge_timeline(water: [Stretch<Moisture>], since: Moment, max_dry: Duration) 
     (dry_time is :never_measured) == not shows_dry_reading(water, since)
   }
 
-  spells = measured_spells(water, since, max_dry)
-  long_spells = spells.filter(spell => spell.period.length() > max_dry)
-  if not long_spells.is_empty() { return :too_long(long_spells.map(spell => spell.period)) }
-
-  doubts = doubts_in(water, since, max_dry)
-  if not doubts.is_empty() { return :open(doubts) }
-
-  :within_limit(dry_time_of(spells.map(spell => spell.period.length()).max(), water, since))
+  measured = measured_spells(water, since, max_dry)
+  decide(measured, water, since, max_dry, () => doubts_in(water, since, max_dry))
 }
 
 fn measured_spells(water: [Stretch<Moisture>], since: Moment, max_dry: Duration) -> List<Spell> {

@@ -108,7 +108,26 @@ fn spell_over(water: [Stretch<Moisture>], first: Int, last: Int) -> Spell {
   }
 }
 
-fn dry_time_of(longest: Duration?, water: [Stretch<Moisture>], since: Moment) -> DryTime {
+// YES comes before OPEN, and OPEN before NO. Each kind of judging has its own `find_doubts`, since
+// an end of the records leaves doubt under --limit, but is just a gap under a plan.
+fn decide(
+  measured: [Spell],
+  water: [Stretch<Moisture>],
+  since: Moment,
+  max_dry: Duration,
+  find_doubts: fn() -> List<Doubt>,
+) -> Verdict {
+  long_spells = measured.filter(spell => spell.period.length() > max_dry)
+  if not long_spells.is_empty() { return :too_long(long_spells.map(spell => spell.period)) }
+
+  doubts = find_doubts()
+  if not doubts.is_empty() { return :open(doubts) }
+
+  :within_limit(dry_time_of(measured, water, since))
+}
+
+fn dry_time_of(measured: [Spell], water: [Stretch<Moisture>], since: Moment) -> DryTime {
+  longest = measured.map(spell => spell.period.length()).max()
   if longest is some(length) { return :longest_spell(length) }
   is_disputed =
     water.any(stretch => since < stretch.period.end and stretch.state is :disputed(_, _))

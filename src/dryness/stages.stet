@@ -1,4 +1,5 @@
-// Judges each of a field's stages by its own limit.
+// Judges each of a field's stages by its own limit. Unlike --limit, that takes a timeline for each
+// stage, so a spell has to be carried from one into the next.
 part of dryness
 
 // Leaves out the time before `since`. The earlier stages are still followed, because a spell that's
@@ -201,21 +202,16 @@ fn stage_verdict(
   }
 
   max_dry = stage.limit.max_dry
-  long_spells = measured.filter(spell => spell.period.length() > max_dry)
-  if not long_spells.is_empty() { return :too_long(long_spells.map(spell => spell.period)) }
-
-  doubtful = possible.filter(spell => spell.period.length() > max_dry)
-  if not doubtful.is_empty() { return :open(doubtful.map(spell => spell.doubt())) }
-
-  longest = measured.map(spell => spell.period.length()).max()
-  :within_limit(dry_time_of(longest, water, stage.period.start))
+  decide(measured, water, stage.period.start, max_dry, () => {
+    possible.filter(spell => spell.period.length() > max_dry).map(spell => stage_doubt(spell))
+  })
 }
 
 // Under a plan, time outside the records is a gap like any other, and is part of the spell.
-fn Spell.doubt(self) -> Doubt {
+fn stage_doubt(spell: Spell) -> Doubt {
   Doubt {
-    period: @period,
-    measured_dry: @measured_dry,
+    period: spell.period,
+    measured_dry: spell.measured_dry,
     may_begin_earlier: false,
     may_end_later: false,
   }
