@@ -101,6 +101,12 @@ spec fn always_dry(water: [Stretch<Moisture>], first: Int, last: Int) -> Bool {
   }
 }
 
+spec fn never_wet(water: [Stretch<Moisture>], first: Int, last: Int) -> Bool {
+  every at, stretch in water {
+    if first <= at <= last { not reads_wet(stretch) }
+  }
+}
+
 spec fn shows_long_spell(water: [Stretch<Moisture>], since: Moment, max_dry: Duration) -> Bool {
   any first: Int, last: Int {
     is_long(water, first, last, max_dry)

@@ -1,4 +1,4 @@
-// The lemmas that both kinds of judging share.
+// The invariants and lemmas that both kinds of judging share.
 part of dryness
 
 spec fn is_ascending(water: [Stretch<Moisture>]) -> Bool {
@@ -16,6 +16,45 @@ spec fn index_at(water: [Stretch<Moisture>], moment: Moment) -> Int {
   claim result == water.size or moment < water[result].period.end
 
   water.find_where(stretch => moment < stretch.period.end) else water.size
+}
+
+spec fn goes_on(water: [Stretch<Moisture>], at: Int, kind: SpellKind) -> Bool {
+  0 <= at < water.size and reads_as(water[at], kind)
+}
+
+// The spell touches none that's still to be found, when stretches from `first` up to `at` are dry.
+spec fn ends_before_the_next(
+  spell: Spell,
+  water: [Stretch<Moisture>],
+  first: Int,
+  at: Int,
+  kind: SpellKind,
+) -> Bool {
+  every later, stretch in water {
+    if first <= later and reads_as(stretch, kind) and (at <= later or goes_on(water, at, kind)) {
+      spell.period.end < stretch.period.start
+    }
+  }
+}
+
+// This much of the stretches from `first` up to `end` reads dry, and the rest is in gaps.
+spec fn is_dry_total(total: Duration, water: [Stretch<Moisture>], first: Int, end: Int) -> Bool {
+  if not (0 <= first <= end <= water.size) { return false }
+  in_gaps = micros_in_gaps(water[first..end])
+  total.micros() == micros_dry(water[first..end])
+    and total >= 0s
+    and in_gaps >= 0
+    and (first == end
+      or total.micros() + in_gaps
+        == water[end - 1].period.end.micros() - water[first].period.start.micros())
+}
+
+proof fn totals_grow(water: [Stretch<Moisture>], first: Int, at: Int) {
+  require 0 <= first <= at < water.size
+
+  claim micros_dry(water[first..at + 1]) == micros_dry(water[first..at]) + micros_dry([water[at]])
+  claim micros_in_gaps(water[first..at + 1])
+    == micros_in_gaps(water[first..at]) + micros_in_gaps([water[at]])
 }
 
 proof fn dry_readings_are_shown(

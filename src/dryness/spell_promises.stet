@@ -84,12 +84,6 @@ spec fn is_in_order(periods: [Period]) -> Bool {
   }
 }
 
-spec fn never_wet(water: [Stretch<Moisture>], first: Int, last: Int) -> Bool {
-  every at, stretch in water {
-    if first <= at <= last { not reads_wet(stretch) }
-  }
-}
-
 spec fn is_span(period: Period, water: [Stretch<Moisture>], first: Int, last: Int) -> Bool {
   0 <= first <= last < water.size
     and period.start == water[first].period.start

@@ -49,63 +49,38 @@ fn spells_since(water: [Stretch<Moisture>], since: Moment, kind: SpellKind) -> L
   claim are_spells_since(result, water, since, kind)
 
   prove is_ascending(water)
-  var spells = List<Spell>(), first = 0
+  var spells = List<Spell>(), first = 0, measured_dry = 0s
   for at, stretch in water {
+    // A spell that's under way began at `first`, and those that have ended are in `spells`.
     invariant 0 <= first <= at and (first == 0 or not reads_as(water[first - 1], kind))
     invariant every done in first..at { reads_as(water[done], kind) }
+    invariant is_dry_total(measured_dry, water, first, at)
     invariant are_apart(spells)
-      and every spell in spells { is_spell_since(spell, water, since, kind) }
-    invariant every spell in spells {
-      every later in first..water.size {
-        if reads_as(water[later], kind)
-            and (at <= later or (at < water.size and reads_as(water[at], kind))) {
-          spell.period.end < water[later].period.start
-        }
-      }
-    }
-
+    invariant every spell in spells { is_spell_since(spell, water, since, kind) }
+    invariant every spell in spells { ends_before_the_next(spell, water, first, at, kind) }
     invariant every done in 0..at {
       if reads_as(water[done], kind)
           and since < water[done].period.end
-          and (done < first or at == water.size or not reads_as(water[at], kind)) {
+          and (done < first or not goes_on(water, at, kind)) {
         is_in_a_spell(water[done], spells)
       }
     }
 
     if not kind.admits(stretch) {
       first = at + 1
+      measured_dry = 0s
       continue
     }
 
+    proof totals_grow(water, first, at)
+    if is_dry(stretch) { measured_dry += stretch.period.length() }
     is_last = at + 1 == water.size or not kind.admits(water[at + 1])
-    if is_last and since < stretch.period.end { spells.push(spell_over(water, first, at)) }
+    if is_last and since < stretch.period.end {
+      spells.push(Spell { period: water[first].period.spanning(stretch.period), measured_dry })
+    }
   }
 
   spells
-}
-
-fn spell_over(water: [Stretch<Moisture>], first: Int, last: Int) -> Spell {
-  proved require timeline.is_unbroken(water)
-  proved require 0 <= first <= last < water.size and never_wet(water, first, last)
-
-  claim sums_up(result, water, first, last)
-
-  stretches = water[first..last + 1]
-  var measured_dry = 0s
-  for at, stretch in stretches {
-    invariant measured_dry.micros() == micros_dry(stretches[..at])
-    invariant measured_dry >= 0s and micros_in_gaps(stretches[..at]) >= 0
-    invariant at == 0
-      or measured_dry.micros() + micros_in_gaps(stretches[..at])
-        == stretches[at - 1].period.end.micros() - stretches[0].period.start.micros()
-
-    if is_dry(stretch) { measured_dry += stretch.period.length() }
-  }
-
-  Spell {
-    period: Period { start: water[first].period.start, end: water[last].period.end },
-    measured_dry,
-  }
 }
 
 // YES comes before OPEN, and OPEN before NO. Each kind of judging has its own `find_doubts`, since
