@@ -43,6 +43,7 @@ fn judge_timeline(water: [Stretch<Moisture>], since: Moment, max_dry: Duration) 
   }
 
   measured = measured_spells(water, since, max_dry)
+  proof long_spells_are_listed(measured, water, since, max_dry)
   decide(measured, water, since, max_dry, () => doubts_in(water, since, max_dry))
 }
 
@@ -51,6 +52,7 @@ fn measured_spells(water: [Stretch<Moisture>], since: Moment, max_dry: Duration)
 
   claim (any spell in result { spell.period.length() > max_dry })
     == shows_long_spell(water, since, max_dry)
+  claim are_apart(result)
   claim lists_spells(result.map(spell => spell.period), water, since, 0s)
   claim if result.size == 0 {
     every stretch in water { stretch.period.end <= since or not reads_dry(stretch) }
@@ -61,8 +63,6 @@ fn measured_spells(water: [Stretch<Moisture>], since: Moment, max_dry: Duration)
   spells
 }
 
-// A spell that may reach past either end of the records could be of any length, whether it was
-// measured there or lies in a gap.
 fn doubts_in(water: [Stretch<Moisture>], since: Moment, max_dry: Duration) -> List<Doubt> {
   proved require timeline.is_unbroken(water)
 
@@ -70,21 +70,41 @@ fn doubts_in(water: [Stretch<Moisture>], since: Moment, max_dry: Duration) -> Li
     == (allows_long_spell(water, since, max_dry) or may_be_dry_at_edge(water, since))
   claim lists_doubts(result, water, since, max_dry)
 
-  possible = spells_since(water, since, :possible)
   prove is_ascending(water)
-  proof spells_cover_runs(possible, water, since, :possible)
-  possible
-    .map(spell => doubt_about(spell, water))
-    .filter(
-      doubt => doubt.may_begin_earlier or doubt.may_end_later or doubt.period.length() > max_dry
-    )
+  possible = spells_since(water, since, :possible)
+  proof doubtful_spells_are_runs(possible, water, since, max_dry)
+  proof long_times_leave_doubt(possible, water, since, max_dry)
+  doubtful = possible.filter(spell => leaves_doubt(spell, water, max_dry))
+  prove are_apart(doubtful)
+  prove are_doubtful_runs(doubtful, water, since, max_dry)
+  doubts = doubtful.map(spell => doubt_about(spell, water))
+  proof doubts_are_listed(doubts, doubtful, water, since, max_dry)
+  doubts
+}
+
+// A spell that may reach past either end of the records could be of any length, whether it was
+// measured there or lies in a gap.
+fn leaves_doubt(spell: Spell, water: [Stretch<Moisture>], max_dry: Duration) -> Bool {
+  is_at_start(spell, water) or is_at_end(spell, water) or spell.period.length() > max_dry
+}
+
+fn is_at_start(spell: Spell, water: [Stretch<Moisture>]) -> Bool {
+  water.first()?.period.start == spell.period.start
+}
+
+fn is_at_end(spell: Spell, water: [Stretch<Moisture>]) -> Bool {
+  water.last()?.period.end == spell.period.end
 }
 
 fn doubt_about(spell: Spell, water: [Stretch<Moisture>]) -> Doubt {
+  proved require is_ascending(water)
+
+  claim describes_spell(result, spell, water)
+
   Doubt {
     period: spell.period,
     measured_dry: spell.measured_dry,
-    may_begin_earlier: spell.period.start == water[0].period.start,
-    may_end_later: spell.period.end == water[water.size - 1].period.end,
+    may_begin_earlier: is_at_start(spell, water),
+    may_end_later: is_at_end(spell, water),
   }
 }

@@ -1,4 +1,5 @@
-// The lemmas that carry the answer for --limit from a timeline's stretches back to the readings.
+// The lemmas that tie the answer for --limit to the readings: first the readings to a timeline's
+// stretches, and then those stretches to the spells.
 part of dryness
 
 proof fn timeline_agrees_with_readings(
@@ -173,6 +174,19 @@ proof fn long_time_counts(
   claim if always_dry(water, first, last) { shows_long_spell(water, since, max_dry) }
 }
 
+spec fn has_each_run(
+  spells: [Spell],
+  water: [Stretch<Moisture>],
+  since: Moment,
+  kind: SpellKind,
+) -> Bool {
+  every first: Int, last: Int {
+    if is_run(water, first, last, kind) and ends_after(water, last, since) {
+      any spell in spells { is_span(spell.period, water, first, last) }
+    }
+  }
+}
+
 proof fn spells_cover_runs(
   spells: [Spell],
   water: [Stretch<Moisture>],
@@ -194,11 +208,106 @@ proof fn spells_cover_runs(
     }
   }
 
+  claim has_each_run(spells, water, since, kind)
+
+  prove is_ascending(water)
+}
+
+proof fn doubtful_spells_are_runs(
+  spells: [Spell],
+  water: [Stretch<Moisture>],
+  since: Moment,
+  max_dry: Duration,
+) {
+  require timeline.is_unbroken(water), are_spells_since(spells, water, since, :possible)
+
+  claim every spell in spells {
+    if leaves_doubt(spell, water, max_dry) {
+      any first: Int, last: Int {
+        is_doubtful(water, first, last, since, max_dry) and sums_up(spell, water, first, last)
+      }
+    }
+  }
+
   claim every first: Int, last: Int {
-    if is_run(water, first, last, kind) and ends_after(water, last, since) {
-      any spell in spells { is_span(spell.period, water, first, last) }
+    if is_doubtful(water, first, last, since, max_dry) {
+      any spell in spells {
+        is_span(spell.period, water, first, last) and leaves_doubt(spell, water, max_dry)
+      }
     }
   }
 
   prove is_ascending(water)
+
+  spells_cover_runs(spells, water, since, :possible)
+}
+
+proof fn long_times_leave_doubt(
+  spells: [Spell],
+  water: [Stretch<Moisture>],
+  since: Moment,
+  max_dry: Duration,
+) {
+  require timeline.is_unbroken(water), are_spells_since(spells, water, since, :possible)
+
+  claim allows_long_spell(water, since, max_dry)
+    == any spell in spells { spell.period.length() > max_dry }
+  claim may_be_dry_at_edge(water, since)
+    == any spell in spells { is_at_start(spell, water) or is_at_end(spell, water) }
+
+  prove is_ascending(water)
+
+  spells_cover_runs(spells, water, since, :possible)
+}
+
+proof fn long_spells_are_listed(
+  spells: [Spell],
+  water: [Stretch<Moisture>],
+  since: Moment,
+  max_dry: Duration,
+) {
+  require is_ascending(water), lists_spells(spells.map(spell => spell.period), water, since, 0s)
+
+  claim every periods: List<Period> {
+    if are_the_long_ones(periods, spells, max_dry) { lists_spells(periods, water, since, max_dry) }
+  }
+}
+
+// The spells sum up all of the doubtful times, and no others.
+spec fn are_doubtful_runs(
+  spells: [Spell],
+  water: [Stretch<Moisture>],
+  since: Moment,
+  max_dry: Duration,
+) -> Bool {
+  (every spell in spells {
+    any first: Int, last: Int {
+      is_doubtful(water, first, last, since, max_dry) and sums_up(spell, water, first, last)
+    }
+  })
+    and every first: Int, last: Int {
+      if is_doubtful(water, first, last, since, max_dry) {
+        any spell in spells { is_span(spell.period, water, first, last) }
+      }
+    }
+}
+
+spec fn describes_spell(doubt: Doubt, spell: Spell, water: [Stretch<Moisture>]) -> Bool {
+  doubt.period == spell.period and every first: Int, last: Int {
+    if sums_up(spell, water, first, last) { describes(doubt, water, first, last) }
+  }
+}
+
+proof fn doubts_are_listed(
+  doubts: [Doubt],
+  spells: [Spell],
+  water: [Stretch<Moisture>],
+  since: Moment,
+  max_dry: Duration,
+) {
+  require are_apart(spells), are_doubtful_runs(spells, water, since, max_dry)
+  require doubts.size == spells.size,
+    every at, doubt in doubts { describes_spell(doubt, spells[at], water) }
+
+  claim lists_doubts(doubts, water, since, max_dry)
 }

@@ -160,3 +160,14 @@ spec fn are_spells_since(
       if reads_as(stretch, kind) and since < stretch.period.end { is_in_a_spell(stretch, spells) }
     }
 }
+
+// These are the periods of just those spells that are longer than `over`, in order.
+spec fn are_the_long_ones(periods: [Period], spells: [Spell], over: Duration) -> Bool {
+  is_in_order(periods)
+    and (every period in periods {
+      period.length() > over and any spell in spells { spell.period == period }
+    })
+    and every spell in spells {
+      if spell.period.length() > over { periods.has(spell.period) }
+    }
+}

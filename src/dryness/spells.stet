@@ -92,6 +92,11 @@ fn decide(
   max_dry: Duration,
   find_doubts: fn() -> List<Doubt>,
 ) -> Verdict {
+  proved require are_apart(measured)
+
+  claim (result is :too_long(_)) == any spell in measured { spell.period.length() > max_dry }
+  claim if result is :too_long(periods) { are_the_long_ones(periods, measured, max_dry) }
+
   long_spells = measured.filter(spell => spell.period.length() > max_dry)
   if not long_spells.is_empty() { return :too_long(long_spells.map(spell => spell.period)) }
 

@@ -202,17 +202,20 @@ fn stage_verdict(
   }
 
   max_dry = stage.limit.max_dry
-  decide(measured, water, stage.period.start, max_dry, () => {
-    possible.filter(spell => spell.period.length() > max_dry).map(spell => stage_doubt(spell))
-  })
+  decide(measured, water, stage.period.start, max_dry, () => stage_doubts(possible, max_dry))
 }
 
 // Under a plan, time outside the records is a gap like any other, and is part of the spell.
-fn stage_doubt(spell: Spell) -> Doubt {
-  Doubt {
+fn stage_doubts(possible: [Spell], max_dry: Duration) -> List<Doubt> {
+  proved require are_apart(possible)
+
+  claim (result.size > 0) == any spell in possible { spell.period.length() > max_dry }
+  claim are_the_long_ones(result.map(doubt => doubt.period), possible, max_dry)
+
+  possible.filter(spell => spell.period.length() > max_dry).map(spell => Doubt {
     period: spell.period,
     measured_dry: spell.measured_dry,
     may_begin_earlier: false,
     may_end_later: false,
-  }
+  })
 }
