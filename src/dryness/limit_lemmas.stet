@@ -238,8 +238,6 @@ proof fn doubtful_spells_are_runs(
   }
 
   prove is_ascending(water)
-
-  spells_cover_runs(spells, water, since, :possible)
 }
 
 proof fn long_times_leave_doubt(
