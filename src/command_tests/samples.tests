@@ -2,9 +2,23 @@
 import server/scenarios
 import ./command { file, run }
 
+const readme: [u8] = embed "../../README.md"
+const two_fields: [u8] = embed "../../samples/two-fields.trace"
 const three_fields: [u8] = embed "../../samples/three-fields.trace"
 const damaged: [u8] = embed "../../samples/damaged.trace"
 const three_fields_plan: [u8] = embed "../../samples/three-fields.plan"
+
+fn as_code_block(text: Str) -> Text {
+  lines = text.lines().map(line => if line.is_empty() { "" } else { "    {line}" })
+  "\n\n{lines.join("\n")}\n\n"
+}
+
+test "README.md's first example has its records and its whole output" with scenarios {
+  outcome = run("t.trace --limit -150 --max-dry 2d", two_fields)
+  expect (outcome.exit_code, outcome.stderr) == (0, "")
+  expect readme.contains(as_code_block(two_fields.utf8_lossy()))
+  expect readme.contains(as_code_block(outcome.stdout))
+}
 
 test "the sample traces show each answer, and three kinds of damage" with scenarios {
   outcome = run("good bad --limit -150 --max-dry 2d", files: [
